@@ -1,0 +1,16 @@
+// The parks that the mime has to cross.
+import ./game { Game }
+import ./park { Park }
+
+pub fn first() -> Game {
+  Game.new(Park("""
+    ##......#....~~~~##
+    #...........~~~~~~#
+    ...........~~~...~~
+    .........@.~~~.h.~~
+    ...........~~~...~~
+    ...#........~~~~~~~
+    #.......#....~~~~~#
+    ##.....###....~~###
+    """))
+}

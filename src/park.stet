@@ -1,0 +1,64 @@
+// The real park: its squares and what they're made of. Nothing here changes during an act.
+
+// Each square is drawn 4 characters wide and 2 high, so that a park fits an 80 by 24 terminal.
+pub const columns = 19
+pub const rows = 8
+
+pub type Column = Int where 0 <= it < columns
+pub type Row = Int where 0 <= it < rows
+
+pub table Direction | dx: Int | dy: Int {
+  up                | 0       | -1
+  down              | 0       | 1
+  left              | -1      | 0
+  right             | 1       | 0
+}
+
+pub data Square { x: Column, y: Row }
+
+// Returns none at the edge of the park.
+pub fn Square.neighbor(self, direction: Direction) -> Square? {
+  Square { x: try Column.of(@x + direction.dx), y: try Row.of(@y + direction.dy) }
+}
+
+pub type Ground = grass | water | tree
+
+pub type Park {
+  ground: [[Ground; columns]; rows],
+  pub readonly start: Square,
+  pub readonly hat: Square,
+}
+
+table ground_for(symbol: u8) -> Ground? {
+  '.' or '@' or 'h' => :grass
+  '~'               => :water
+  '#'               => :tree
+  else              => none
+}
+
+// Reads one of the program's own maps, where @ is the mime and h is his hat.
+pub fn Park.new(map: Str) -> Park {
+  lines = map.lines()
+  if lines.size != rows or lines.any(line => line.size != columns) {
+    panic("a map is the wrong size")
+  }
+
+  var ground = [[Ground.grass; columns]; rows]
+  var start: Square? = none, hat: Square? = none
+  for y in 0..rows {
+    for x in 0..columns {
+      symbol = lines[y][x]
+      ground[y][x] = ground_for(symbol) else panic("a map has an unknown symbol")
+      if symbol == '@' { start = Square { x, y } }
+      if symbol == 'h' { hat = Square { x, y } }
+    }
+  }
+
+  Park {
+    ground,
+    start: start else panic("a map has no mime"),
+    hat: hat else panic("a map has no hat"),
+  }
+}
+
+pub fn Park.ground_at(self, square: Square) -> Ground { @ground[square.y][square.x] }

@@ -1,0 +1,19 @@
+// A Session runs the view with no terminal.
+
+// Returns the text on the screen after these keys are typed.
+fn screen_after(keys: Str) -> Text {
+  var app = App.new(), session = ui.Session.new((80, 24))
+  session.send_keys(keys)
+  frame = session.render((edit provider) => with ui.View = edit provider { show(edit app) })
+  frame.text()
+}
+
+test "the arrows and h, j, k and l do the same" {
+  (arrow, letter) = each(("\x1b[A", "k"), ("\x1b[B", "j"), ("\x1b[C", "l"), ("\x1b[D", "h"))
+  expect screen_after(arrow) == screen_after(letter)
+  expect screen_after(arrow) != screen_after("")
+}
+
+test "the screen says why a step was refused" {
+  expect screen_after("kkkh").contains("There's a tree in the way")
+}
