@@ -17,3 +17,16 @@ test "the act ends at the hat, or in the pond" {
   expect played(game, "<").outcome is :fell
   expect played(game, each(">.", "<.")) fails :act_is_over
 }
+
+test "a spectator strolls a square each turn, and turns round at water" {
+  game = Game(park_with(["...~.", "@"]), [Spectator(:ada, [(0, 0), (4, 0)])])
+  expect [".", "..", "...", "...."].map(script => played(game, script).spectators[0].stroll.at)
+    == [1, 2, 2, 1]
+}
+
+test "a spectator and the mime don't walk into each other" {
+  game = Game(park_with(["..@"]), [Spectator(:ada, [(0, 0), (4, 0)])])
+  expect played(game, "....").spectators[0].stroll.at == 1
+  expect played(game, ".<") fails :occupied
+  expect played(game, "....v").spectators[0].stroll.at == 2
+}

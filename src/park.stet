@@ -62,3 +62,22 @@ pub fn Park.new(map: Str) -> Park {
 }
 
 pub fn Park.ground_at(self, square: Square) -> Ground { @ground[square.y][square.x] }
+
+// Says whether no tree stands between two squares. A line that runs exactly between two other
+// squares is only blocked if both have trees, which makes sight the same in both directions.
+pub fn Park.has_clear_line(self, from: Square, to: Square) -> Bool {
+  steps = max((to.x - from.x).abs(), (to.y - from.y).abs())
+  for step in 1..steps {
+    (left, right) = nearest(from.x, to.x, step, steps)
+    (top, bottom) = nearest(from.y, to.y, step, steps)
+    if @ground[top][left] is :tree and @ground[bottom][right] is :tree { return false }
+  }
+
+  true
+}
+
+// Rounds the point that's `step / steps` of the way along, with a half going down and then up.
+fn nearest(from: Int, to: Int, step: Int, steps: Int) -> (Int, Int) {
+  doubled = 2 * (from * (steps - step) + to * step)
+  ((doubled + steps - 1) / (2 * steps), (doubled + steps) / (2 * steps))
+}

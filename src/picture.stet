@@ -1,26 +1,31 @@
 // Draws the park. Everything has a shape of its own, so the game can be played without color.
 import extra/tui { Color, Frame, Style }
+import ./audience { Person }
 import ./game { Game }
 import ./park { Ground, Square }
+import ./stroll { Stroll }
 
 const square_width = 4
 const square_height = 2
 pub const width = park.columns * square_width
 pub const height = park.rows * square_height
 
-type Sprite = [Str; square_height]
+type Sprite = [Text; square_height]
 
 data Layer { sprite: Sprite, color: Color }
 
-table scenery(ground: Ground) -> Layer {
-  :grass => Layer { sprite: ["    ", "    "], color: :numbered(71) }
-  :water => Layer { sprite: ["~   ", "  ~ "], color: :numbered(75) }
-  :tree  => Layer { sprite: ["▟██▙", "▝▜▛▘"], color: :numbered(35) }
+pub table color_of(person: Person) -> Color {
+  :ada  => :numbered(226)
+  :ben  => :numbered(215)
+  :cleo => :numbered(159)
 }
 
-table background(ground: Ground) -> Color {
-  :grass or :tree => :numbered(22)
-  :water          => :numbered(18)
+// What somebody can see is lit.
+table background(ground: Ground, is_watched: Bool) -> Color {
+  :grass          | true  => :numbered(22)
+  :water          | true  => :numbered(25)
+  :water          | false => :numbered(17)
+  :grass or :tree | _     => :numbered(233)
 }
 
 pub fn draw(edit frame: Frame, game: Game) {
@@ -30,11 +35,36 @@ pub fn draw(edit frame: Frame, game: Game) {
 }
 
 fn draw_square(edit frame: Frame, game: Game, square: Square) {
-  ground = game.park.ground_at(square)
-  layer = figure(game, square) else scenery(ground)
-  style = Style { color: layer.color, background: background(ground) }
+  is_watched = game.spectators.any(spectator => spectator.sees(game.park, square))
+  layer = figure(game, square) else scenery(game, square, is_watched)
+  style = Style {
+    color: layer.color,
+    background: background(game.park.ground_at(square), is_watched),
+  }
+
   for row, line in layer.sprite {
     frame.put(square.x * square_width, square.y * square_height + row, line, style)
+  }
+}
+
+fn scenery(game: Game, square: Square, is_watched: Bool) -> Layer {
+  if game.spectators.first_where(spectator => spectator.stroll.route.has(square)) is some(owner) {
+    return Layer {
+      sprite: ["    ", if is_watched { " ∘∘ " } else { " ·· " }],
+      color: color_of(owner.person),
+    }
+  }
+
+  match game.park.ground_at(square) {
+    :grass => Layer {
+      sprite: ["    ", if is_watched { "  , " } else { "    " }],
+      color: :numbered(71),
+    }
+    :water => Layer {
+      sprite: if is_watched { ["≈   ", "  ≈ "] } else { ["~   ", "  ~ "] },
+      color: :numbered(75),
+    }
+    :tree => Layer { sprite: ["▟██▙", "▝▜▛▘"], color: :numbered(35) }
   }
 }
 
@@ -43,11 +73,26 @@ fn figure(game: Game, square: Square) -> Layer? {
     return Layer { sprite: mime_sprite(game), color: :numbered(231) }
   }
 
+  if game.spectators.first_where(spectator => spectator.stroll.square() == square) is some(found) {
+    head = "({found.person.title.first_bytes(1)}){heading(found.stroll)}"
+    return Layer { sprite: [head, `/█\ `], color: color_of(found.person) }
+  }
+
   if square == game.park.hat {
     return Layer { sprite: [" ▄▄ ", "▄██▄"], color: :numbered(201) }
   }
 
   none
+}
+
+fn heading(stroll: Stroll) -> Str {
+  here = stroll.square()
+  ahead = stroll.ahead() else return " "
+  if ahead.x != here.x {
+    return if ahead.x < here.x { "←" } else { "→" }
+  }
+
+  if ahead.y < here.y { "↑" } else { "↓" }
 }
 
 fn mime_sprite(game: Game) -> Sprite {

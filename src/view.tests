@@ -17,3 +17,8 @@ test "the arrows and h, j, k and l do the same" {
 test "the screen says why a step was refused" {
   expect screen_after("kkkh").contains("There's a tree in the way")
 }
+
+test "a spectator is drawn with the way that she's heading" {
+  expect screen_after("").contains("(A)↑")
+  expect screen_after("  ").contains("(A)→")
+}
