@@ -2,19 +2,18 @@
 import ./audience { Spectator }
 import ./game { Game }
 import ./park { Park }
+import ./scene { Scene }
 
 pub fn first() -> Game {
-  Game.new(
-    Park("""
-      ##......#....~~~~##
-      #...........~~~~~~#
-      ...........~~~...~~
-      .........@.~~~.h.~~
-      ...........~~~...~~
-      ...#........~~~~~~~
-      #.......#....~~~~~#
-      ##.....###....~~###
-      """),
-    [Spectator(:ada, [(1, 4), (1, 2), (8, 2)])],
-  )
+  map = """
+    ##......#....~~~~##
+    #...........~~~~~~#
+    ...........~~~...~~
+    .........@.~~~.h.~~
+    ...........~~~...~~
+    ...#........~~~~~~~
+    #.......#....~~~~~#
+    ##.....###....~~###
+    """
+  Game(Scene(Park(map), [Spectator(:ada, [(1, 4), (1, 2), (9, 2)])]), [:plank])
 }

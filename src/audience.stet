@@ -1,5 +1,6 @@
-// The spectators.
+// The spectators: what each can see, and what she makes of it.
 import ./park { Park, Square }
+import ./props { Prop }
 import ./stroll { Stroll }
 
 // Sight is measured in squares.
@@ -9,7 +10,10 @@ pub table Person | title: Str | sight: Int {
   cleo           | "Cleo"     | 6
 }
 
-pub data Spectator { person: Person, stroll: Stroll }
+pub type Opinion = unaware | believes
+
+// She has an opinion of each prop, in the order that they were made.
+pub data Spectator { person: Person, stroll: Stroll, opinions: List<Opinion> = [] }
 
 pub fn Spectator.new(person: Person, corners: [(Int, Int)]) -> Spectator {
   Spectator { person, stroll: Stroll(corners) }
@@ -22,4 +26,20 @@ pub fn Spectator.sees(self, park: Park, square: Square) -> Bool {
 
   // The extra half square rounds off the spikes that an exact circle has on a grid.
   dx * dx + dy * dy <= @person.sight * (@person.sight + 1) and park.has_clear_line(eye, square)
+}
+
+// Any part of it will do.
+pub fn Spectator.sees_prop(self, park: Park, prop: Prop) -> Bool {
+  prop.squares.any(square => @sees(park, square))
+}
+
+pub fn Spectator.believes(self, id: Size) -> Bool { @opinions[id] is :believes }
+
+// To see a prop made, she has to see both the mime and the place where he puts it.
+pub fn Spectator.after_performance(self, park: Park, mime: Square, prop: Prop) -> Spectator {
+  var next = self
+  next.opinions.push(
+    if @sees(park, mime) and @sees_prop(park, prop) { :believes } else { :unaware }
+  )
+  next
 }

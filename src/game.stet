@@ -1,67 +1,61 @@
-// The rules of one act. This module knows nothing about keys or the screen.
-import ./audience { Spectator }
-import ./park { Direction, Park, Square }
+// The rules of one act: what the mime may do, the order of a turn, and how the act ends. This
+// module knows nothing about keys or the screen.
+import ./park { Direction, Square }
+import ./props { Kind, Prop }
+import ./scene { Scene }
 
-pub type Action = wait | walk(Direction)
+pub type Action = wait | walk(Direction) | perform(Kind, Direction)
 
 // Why an action can't be taken. No time passes.
-pub table Refusal | message: Str {
-  act_is_over     | "The act is over."
-  edge            | "That's the edge of the park."
-  tree            | "There's a tree in the way, and it's a real one."
-  occupied        | "Somebody is standing there."
-}
+pub type Refusal = act_is_over | edge | tree | occupied | none_left(Kind) | no_fit(Kind) | overlap
 
 pub type Outcome = playing | won | fell
 
 pub type Game {
-  pub readonly park: Frozen<Park>,
-  pub readonly mime: Square,
-  pub readonly spectators: List<Spectator>,
+  pub readonly scene: Scene,
+  // The props that he has yet to mime.
+  pub readonly repertoire: List<Kind>,
   pub readonly turns: Size = 0,
   pub readonly outcome: Outcome = :playing,
 }
 
-pub fn Game.new(take park: Park, take spectators: List<Spectator> = []) -> Game {
-  Game { mime: park.start, park: Frozen.of(park), spectators }
+pub fn Game.new(take scene: Scene, take repertoire: List<Kind>) -> Game {
+  Game { scene, repertoire }
 }
 
-// Returns the game as it will be one turn from now.
+// Returns the game as it will be one turn from now. The mime acts, and then everyone else moves.
 pub fn Game.after(self, action: Action) -> Game {
   if @outcome is not :playing { fail Refusal.act_is_over }
 
-  var next = copy self
-  next.turns += 1
-  if action is :walk(direction) { next.mime = @destination(direction) }
-  next.outcome = next.judge()
-  if next.outcome is :playing {
-    next.spectators = next.spectators.map(spectator => next.strolled(spectator))
+  var scene = copy @scene, repertoire = copy @repertoire
+  match action {
+    :wait => {}
+    :walk(direction) => scene.move_mime(@destination(direction))
+    :perform(kind, direction) => {
+      repertoire.remove(repertoire.find(kind) else fail Refusal.none_left(kind))
+      scene.add_prop(@placement(kind, direction))
+    }
   }
 
-  next
+  if judge(scene) is :playing { scene.stroll() }
+  Game { outcome: judge(scene), scene, repertoire, turns: @turns + 1 }
 }
 
 fn Game.destination(self, direction: Direction) -> Square {
-  square = @mime.neighbor(direction) else fail Refusal.edge
-  if @park.ground_at(square) is :tree { fail Refusal.tree }
-  if @has_stroller_at(square) { fail Refusal.occupied }
+  square = @scene.mime.neighbor(direction) else fail Refusal.edge
+  if @scene.park.ground_at(square) is :tree { fail Refusal.tree }
+  if @scene.has_stroller_at(square) { fail Refusal.occupied }
   square
 }
 
-fn Game.has_stroller_at(self, square: Square) -> Bool {
-  @spectators.any(spectator => spectator.stroll.square() == square)
+// Returns the prop that he'd make by miming in that direction.
+pub fn Game.placement(self, kind: Kind, direction: Direction) -> Prop {
+  prop = props.fit(@scene.park, kind, @scene.mime, direction) else fail Refusal.no_fit(kind)
+  if prop.squares.any(square => @scene.prop_at(square) is not none) { fail Refusal.overlap }
+  prop
 }
 
-// A spectator waits politely while the mime is in her way, and turns round at water.
-fn Game.strolled(self, spectator: Spectator) -> Spectator {
-  if spectator.stroll.ahead() == some(@mime) { return spectator }
-  Spectator {
-    ..spectator,
-    stroll: spectator.stroll.advanced(square => @park.ground_at(square) is :grass),
-  }
-}
-
-fn Game.judge(self) -> Outcome {
-  if @park.ground_at(@mime) is :water { return :fell }
-  if @mime == @park.hat { :won } else { :playing }
+fn judge(scene: Scene) -> Outcome {
+  if not scene.is_mime_supported() { return :fell }
+  if scene.mime == scene.park.hat { :won } else { :playing }
 }

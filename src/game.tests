@@ -1,32 +1,92 @@
-import ./helpers { park_with, played }
+import ./audience { Spectator }
+import ./helpers { game_with, played }
 
 test "walking and waiting each take a turn" {
-  game = played(Game(park_with(["@"])), ">>.v<")
-  expect game.mime == Square { x: 1, y: 1 } and game.turns == 5 and game.outcome is :playing
+  game = played(game_with(["@"]), ">>.v<")
+  expect game.scene.mime == Square { x: 1, y: 1 } and game.turns == 5 and game.outcome is :playing
 }
 
 test "trees and the edge of the park stop the mime" {
-  game = Game(park_with(["@#"]))
+  game = game_with(["@#"])
   expect played(game, ">") fails :tree
   expect played(game, each("^", "<")) fails :edge
 }
 
 test "the act ends at the hat, or in the pond" {
-  game = Game(park_with(["~@h"]))
+  game = game_with(["~@h"])
   expect played(game, ">").outcome is :won
   expect played(game, "<").outcome is :fell
   expect played(game, each(">.", "<.")) fails :act_is_over
 }
 
 test "a spectator strolls a square each turn, and turns round at water" {
-  game = Game(park_with(["...~.", "@"]), [Spectator(:ada, [(0, 0), (4, 0)])])
-  expect [".", "..", "...", "...."].map(script => played(game, script).spectators[0].stroll.at)
-    == [1, 2, 2, 1]
+  game = game_with(["...~.", "@"], [Spectator(:ada, [(0, 0), (4, 0)])])
+  expect [".", "..", "...", "...."].map(
+    script => played(game, script).scene.spectators[0].stroll.at
+  ) == [1, 2, 2, 1]
 }
 
 test "a spectator and the mime don't walk into each other" {
-  game = Game(park_with(["..@"]), [Spectator(:ada, [(0, 0), (4, 0)])])
-  expect played(game, "....").spectators[0].stroll.at == 1
+  game = game_with(["..@"], [Spectator(:ada, [(0, 0), (4, 0)])])
+  expect played(game, "....").scene.spectators[0].stroll.at == 1
   expect played(game, ".<") fails :occupied
-  expect played(game, "....v").spectators[0].stroll.at == 2
+  expect played(game, "....v").scene.spectators[0].stroll.at == 2
+}
+
+test "a plank bears the mime only if somebody saw it made" {
+  expect played(game_with(["@~~h"], [Spectator(:ada, [(0, 1)])]), "p>>>>").outcome is :won
+  expect played(game_with(["@~~h"]), "p>>").outcome is :fell
+}
+
+test "a plank is three squares long at most, and needs open water" {
+  game = game_with(["@~~~~h"], [Spectator(:cleo, [(0, 1)])])
+  expect played(game, "p>>>>>").outcome is :fell
+  expect played(game, "p>>>>p>>>").outcome is :won
+  expect played(game, "pv") fails :no_fit(:plank)
+  expect played(game, "p>p>") fails :overlap
+}
+
+test "each prop in the repertoire can be mimed once" {
+  game = Game(game_with(["~@~"]).scene, [:plank])
+  expect played(game, "p>p<") fails :none_left(:plank)
+}
+
+test "somebody who arrives later doesn't believe" {
+  game = played(game_with(["@~h"], [Spectator(:ben, [(6, 1), (1, 1)])]), "p>....")
+  expect game.scene.spectators[0].sees_prop(game.scene.park, game.scene.props[0])
+  expect not game.scene.is_solid(0)
+}
+
+test "a witness has to see both the mime and the place" {
+  seat = each((5, 0), (0, 0))
+  game = played(game_with([".......", "...#", "....@~"], [Spectator(:ben, [seat])]), "p>")
+  expect game.scene.has_believer(0) == (seat == (5, 0))
+  expect not played(game_with(["@~"], [Spectator(:ben, [(4, 0)])]), "p>").scene.has_believer(0)
+  expect not played(game_with(["...@~"], [Spectator(:ben, [(0, 0)])]), "p>").scene.has_believer(0)
+}
+
+test "a plank fades as its witness leaves, and is solid again when she's back" {
+  var game = played(game_with(["@~"], [Spectator(:ben, [(2, 1), (6, 1)])]), "p>"), history = ""
+  for _ in 0..8 {
+    history.add(if game.scene.is_solid(0) { "=" } else { "-" })
+    game = game.after(:wait)
+  }
+
+  expect history == "==----=="
+}
+
+test "the mime falls when the last believer loses sight of his plank" {
+  leaving = Spectator(:ben, [(2, 1), (9, 1)])
+  expect played(game_with(["@~"], [leaving]), "p>>").outcome is :playing
+  expect played(game_with(["@~"], [leaving]), "p>>.").outcome is :fell
+  expect played(game_with(["@~"], [leaving, Spectator(:ada, [(0, 2)])]), "p>>.").outcome is :playing
+}
+
+test "a spectator crosses only a plank that she believes in herself" {
+  seated = Spectator(:ada, [(6, 2)])
+  map = ["......@", "......~"]
+  near = played(game_with(map, [Spectator(:ben, [(4, 1), (9, 1)]), seated]), "pv......")
+  far = played(game_with(map, [Spectator(:ben, [(1, 1), (9, 1)]), seated]), "pv....")
+  expect near.scene.spectators[0].stroll.square().x > 6
+  expect far.scene.is_solid(0) and far.scene.spectators[0].stroll.is_returning
 }

@@ -1,6 +1,9 @@
 // Small parks and short scripts for the other tests.
+import ./audience { Spectator }
 import ./game { Action, Game }
 import ./park { Direction, Park }
+import ./props { Kind }
+import ./scene { Scene }
 
 // Puts these rows in the top left corner of a lawn, with the hat out of the way if they have none.
 pub fn park_with(corner: [Str]) -> Park {
@@ -16,6 +19,11 @@ pub fn park_with(corner: [Str]) -> Park {
   Park(lines.join("\n"))
 }
 
+// The mime has three of every prop.
+pub fn game_with(corner: [Str], take spectators: List<Spectator> = []) -> Game {
+  Game(Scene(park_with(corner), spectators), Kind.all.flat_map(kind => List.filled(3, kind)))
+}
+
 table direction_for(symbol: Char) -> Direction? {
   '^'  => :up
   'v'  => :down
@@ -24,11 +32,23 @@ table direction_for(symbol: Char) -> Direction? {
   else => none
 }
 
-// In a script, ^, v, < and > walk, and a dot waits.
+// In a script, ^, v, < and > walk, and a dot waits. A prop's key and then a direction mimes it.
 pub fn actions(script: Str) -> List<Action> {
-  script.char_list().map(symbol => {
-    if direction_for(symbol) is some(direction) { Action.walk(direction) } else { Action.wait }
-  })
+  var list = List<Action>()
+  var chosen: Kind? = none
+  for symbol in script.chars {
+    if direction_for(symbol) is some(direction) {
+      list.push(
+        if chosen.take() is some(kind) { :perform(kind, direction) } else { :walk(direction) }
+      )
+    } else if symbol == '.' {
+      list.push(:wait)
+    } else {
+      chosen = Kind.all.first_where(kind => kind.key == symbol) else panic("a script has a typo")
+    }
+  }
+
+  list
 }
 
 pub fn played(start: Game, script: Str) -> Game {

@@ -3,6 +3,8 @@ import extra/tui { Color, Frame, Style }
 import ./audience { Person }
 import ./game { Game }
 import ./park { Ground, Square }
+import ./props { Kind }
+import ./scene { Scene }
 import ./stroll { Stroll }
 
 const square_width = 4
@@ -35,11 +37,12 @@ pub fn draw(edit frame: Frame, game: Game) {
 }
 
 fn draw_square(edit frame: Frame, game: Game, square: Square) {
-  is_watched = game.spectators.any(spectator => spectator.sees(game.park, square))
-  layer = figure(game, square) else scenery(game, square, is_watched)
+  is_watched = game.scene.spectators.any(spectator => spectator.sees(game.scene.park, square))
+  layer =
+    figure(game, square) else prop_layer(game.scene, square) else scenery(game, square, is_watched)
   style = Style {
     color: layer.color,
-    background: background(game.park.ground_at(square), is_watched),
+    background: background(game.scene.park.ground_at(square), is_watched),
   }
 
   for row, line in layer.sprite {
@@ -48,14 +51,15 @@ fn draw_square(edit frame: Frame, game: Game, square: Square) {
 }
 
 fn scenery(game: Game, square: Square, is_watched: Bool) -> Layer {
-  if game.spectators.first_where(spectator => spectator.stroll.route.has(square)) is some(owner) {
+  if game.scene.spectators.first_where(spectator => spectator.stroll.route.has(square))
+      is some(owner) {
     return Layer {
       sprite: ["    ", if is_watched { " ∘∘ " } else { " ·· " }],
       color: color_of(owner.person),
     }
   }
 
-  match game.park.ground_at(square) {
+  match game.scene.park.ground_at(square) {
     :grass => Layer {
       sprite: ["    ", if is_watched { "  , " } else { "    " }],
       color: :numbered(71),
@@ -68,17 +72,31 @@ fn scenery(game: Game, square: Square, is_watched: Bool) -> Layer {
   }
 }
 
+// A solid prop is filled in, and a faded one is an outline.
+table prop_sprite(kind: Kind, is_solid: Bool) -> Sprite {
+  :plank | true  => ["▄▄▄▄", "▀▀▀▀"]
+  :plank | false => ["╌╌╌╌", "╌╌╌╌"]
+}
+
+fn prop_layer(scene: Scene, square: Square) -> Layer? {
+  id = try scene.prop_at(square)
+  is_solid = scene.is_solid(id)
+  color = Color.numbered(if is_solid { 231 } else { 245 })
+  Layer { sprite: prop_sprite(scene.props[id].kind, is_solid), color }
+}
+
 fn figure(game: Game, square: Square) -> Layer? {
-  if square == game.mime {
+  if square == game.scene.mime {
     return Layer { sprite: mime_sprite(game), color: :numbered(231) }
   }
 
-  if game.spectators.first_where(spectator => spectator.stroll.square() == square) is some(found) {
+  if game.scene.spectators.first_where(spectator => spectator.stroll.square() == square)
+      is some(found) {
     head = "({found.person.title.first_bytes(1)}){heading(found.stroll)}"
     return Layer { sprite: [head, `/█\ `], color: color_of(found.person) }
   }
 
-  if square == game.park.hat {
+  if square == game.scene.park.hat {
     return Layer { sprite: [" ▄▄ ", "▄██▄"], color: :numbered(201) }
   }
 

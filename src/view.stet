@@ -1,8 +1,10 @@
 // What the screen shows, and what each key does.
 import extra/term_ui as ui
 import ./app { App }
+import ./narration
 import ./park { Direction }
 import ./picture
+import ./props { Kind }
 
 // This runs again after every key, so it changes the state only inside a handler.
 pub fn show(edit app: App) {
@@ -13,11 +15,16 @@ pub fn show(edit app: App) {
   })
 
   ui.text(message(app))
-  ui.label("arrows walk  space wait  q quit")
+  ui.label("arrows walk  space wait  p plank  q quit")
 }
 
 fn handle_keys(edit app: App) {
-  if pressed_direction() is some(direction) { app.request(:walk(direction)) }
+  if pressed_direction() is some(direction) { app.point(direction) }
+  for kind in Kind.all {
+    if ui.is_pressed(:char(kind.key)) { app.choose(kind) }
+  }
+
+  if ui.is_pressed(:escape) { app.cancel() }
   if ui.is_pressed(:char(' ')) { app.request(:wait) }
   if ui.is_pressed(:char('q')) { ui.quit() }
 }
@@ -30,10 +37,11 @@ fn pressed_direction() -> Direction? {
   none
 }
 
-fn message(app: App) -> Str {
-  match app.game.outcome {
-    :won => "You have your hat!"
-    :fell => "Splash!"
-    :playing => app.refusal?.message else ""
+fn message(app: App) -> Text {
+  if app.game.outcome is not :playing { return narration.ending(app.game) }
+  match app.prompt {
+    :ready => ""
+    :refused(reason) => narration.refusal(reason)
+    :aiming(kind) => "Which way? {kind.rule}"
   }
 }

@@ -3,7 +3,7 @@
 // Returns the text on the screen after these keys are typed.
 fn screen_after(keys: Str) -> Text {
   var app = App.new(), session = ui.Session.new((80, 24))
-  session.send_keys(keys)
+  session.send_keys(keys, uses_alt: false)
   frame = session.render((edit provider) => with ui.View = edit provider { show(edit app) })
   frame.text()
 }
@@ -21,4 +21,10 @@ test "the screen says why a step was refused" {
 test "a spectator is drawn with the way that she's heading" {
   expect screen_after("").contains("(A)↑")
   expect screen_after("  ").contains("(A)→")
+}
+
+test "a prop's key and then a direction mimes it, unless Esc comes between" {
+  expect screen_after("p").contains("Which way?")
+  expect screen_after("l        pl").contains("▄▄▄▄▄▄▄▄▄▄▄▄")
+  expect screen_after("p\x1bl") == screen_after("l")
 }

@@ -1,0 +1,22 @@
+// Puts what happens into words.
+import ./game { Game, Refusal }
+
+pub fn refusal(reason: Refusal) -> Text {
+  match reason {
+    :act_is_over => "The act is over."
+    :edge => "That's the edge of the park."
+    :tree => "There's a tree in the way, and it's a real one."
+    :occupied => "Somebody is standing there."
+    :none_left(kind) => "You have no {kind.name} left to mime in this act."
+    :no_fit(kind) => "Not there. {kind.rule}"
+    :overlap => "You've already mimed something there."
+  }
+}
+
+pub fn ending(current: Game) -> Text {
+  match current.outcome {
+    :playing => ""
+    :won => "You have your hat!"
+    :fell => "Splash!"
+  }
+}

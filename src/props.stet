@@ -1,0 +1,35 @@
+// The things that the mime can make out of thin air, and where each of them fits.
+import ./park { Direction, Ground, Park, Square }
+
+const plank_length = 3
+
+pub table Kind | key: Char | rule: Str {
+  plank        | 'p'       | "A plank goes over the water beside you, for up to three squares."
+}
+
+pub data Prop { kind: Kind, squares: List<Square> }
+
+// Returns the prop that a mime at `from` would make, or none if it doesn't fit the ground there.
+pub fn fit(park: Park, kind: Kind, from: Square, direction: Direction) -> Prop? {
+  squares = match kind {
+    :plank => run_of(park, from, direction, ground => ground is :water).first_items(plank_length)
+  }
+
+  if squares.is_empty() { none } else { Prop { kind, squares } }
+}
+
+// Lists the squares in a straight line after `from`, for as long as their ground is wanted.
+fn run_of(
+  park: Park,
+  from: Square,
+  direction: Direction,
+  is_wanted: fn(Ground) -> Bool,
+) -> List<Square> {
+  var squares = List<Square>(), last = from
+  while last.neighbor(direction) is some(next) and is_wanted(park.ground_at(next)) {
+    squares.push(next)
+    last = next
+  }
+
+  squares
+}
