@@ -41,6 +41,12 @@ pub fn Game.after(self, action: Action) -> Game {
   Game { outcome: judge(scene), scene, repertoire, turns: @turns + 1 }
 }
 
+// Says whether the next turn removes the mime's support if he stays where he is.
+pub fn Game.is_about_to_fall(self) -> Bool {
+  next = @after(:wait) catch _ { return false }
+  next.outcome is :fell
+}
+
 fn Game.destination(self, direction: Direction) -> Square {
   square = @scene.mime.neighbor(direction) else fail Refusal.edge
   if @scene.park.ground_at(square) is :tree { fail Refusal.tree }

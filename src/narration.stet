@@ -1,6 +1,8 @@
 // Puts what happens into words.
 import ./game { Game, Refusal }
 
+pub const warning = "WARNING: what you're standing on will fade next turn!"
+
 pub fn refusal(reason: Refusal) -> Text {
   match reason {
     :act_is_over => "The act is over."

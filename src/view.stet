@@ -1,10 +1,13 @@
 // What the screen shows, and what each key does.
 import extra/term_ui as ui
+import extra/tui { Style }
 import ./app { App }
 import ./narration
 import ./park { Direction }
 import ./picture
 import ./props { Kind }
+
+const alarm = Style { color: :red, bold: true, reverse: true }
 
 // This runs again after every key, so it changes the state only inside a handler.
 pub fn show(edit app: App) {
@@ -14,8 +17,9 @@ pub fn show(edit app: App) {
     picture.draw(edit frame, app.game)
   })
 
+  if app.game.is_about_to_fall() { ui.label(narration.warning, style: alarm) }
   ui.text(message(app))
-  ui.label("arrows walk  space wait  p plank  q quit")
+  ui.label("arrows walk  space wait  p plank  u undo  q quit")
 }
 
 fn handle_keys(edit app: App) {
@@ -24,6 +28,8 @@ fn handle_keys(edit app: App) {
     if ui.is_pressed(:char(kind.key)) { app.choose(kind) }
   }
 
+  if ui.is_pressed(:enter) { app.confirm() }
+  if ui.is_pressed(:char('u')) or ui.is_pressed(:backspace) { app.undo() }
   if ui.is_pressed(:escape) { app.cancel() }
   if ui.is_pressed(:char(' ')) { app.request(:wait) }
   if ui.is_pressed(:char('q')) { ui.quit() }
@@ -43,5 +49,6 @@ fn message(app: App) -> Text {
     :ready => ""
     :refused(reason) => narration.refusal(reason)
     :aiming(kind) => "Which way? {kind.rule}"
+    :held_back(_) => "You would fall! Enter does it anyway, or choose another move."
   }
 }

@@ -28,3 +28,14 @@ test "a prop's key and then a direction mimes it, unless Esc comes between" {
   expect screen_after("l        pl").contains("▄▄▄▄▄▄▄▄▄▄▄▄")
   expect screen_after("p\x1bl") == screen_after("l")
 }
+
+test "stepping into the pond takes Enter, and u takes it back" {
+  expect screen_after("lll").contains("You would fall!")
+  expect screen_after("lll\r").contains("Splash!")
+  expect screen_after("lll\ru") == screen_after("l")
+}
+
+test "the screen warns before the plank fades" {
+  expect not screen_after("l        pll ").contains("WARNING")
+  expect screen_after("l        pll  ").contains("WARNING")
+}
