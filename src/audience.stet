@@ -10,7 +10,7 @@ pub table Person | title: Str | sight: Int {
   cleo           | "Cleo"     | 6
 }
 
-pub type Opinion = unaware | believes
+pub type Opinion = unaware | believes | doubts
 
 // She has an opinion of each prop, in the order that they were made.
 pub data Spectator { person: Person, stroll: Stroll, opinions: List<Opinion> = [] }
@@ -41,5 +41,19 @@ pub fn Spectator.after_performance(self, park: Park, mime: Square, prop: Prop) -
   next.opinions.push(
     if @sees(park, mime) and @sees_prop(park, prop) { :believes } else { :unaware }
   )
+  next
+}
+
+// She stops believing in each prop that she can see somebody inside.
+pub fn Spectator.after_looking(self, park: Park, made: [Prop], bodies: [Square]) -> Spectator {
+  require made.size == @opinions.size
+
+  var next = self
+  for id, prop in made {
+    if @believes(id) and bodies.any(body => prop.fills(body) and @sees(park, body)) {
+      next.opinions[id] = :doubts
+    }
+  }
+
   next
 }

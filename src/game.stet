@@ -7,7 +7,16 @@ import ./scene { Scene }
 pub type Action = wait | walk(Direction) | perform(Kind, Direction)
 
 // Why an action can't be taken. No time passes.
-pub type Refusal = act_is_over | edge | tree | occupied | none_left(Kind) | no_fit(Kind) | overlap
+pub type Refusal =
+  | act_is_over
+  | edge
+  | tree
+  | wall
+  | occupied
+  | none_left(Kind)
+  | no_fit(Kind)
+  | overlap
+  | on_hat
 
 pub type Outcome = playing | won | fell
 
@@ -23,7 +32,8 @@ pub fn Game.new(take scene: Scene, take repertoire: List<Kind>) -> Game {
   Game { scene, repertoire }
 }
 
-// Returns the game as it will be one turn from now. The mime acts, and then everyone else moves.
+// Returns the game as it will be one turn from now. The mime acts, then everyone else moves,
+// and then the spectators take in what they see.
 pub fn Game.after(self, action: Action) -> Game {
   if @outcome is not :playing { fail Refusal.act_is_over }
 
@@ -38,6 +48,7 @@ pub fn Game.after(self, action: Action) -> Game {
   }
 
   if judge(scene) is :playing { scene.stroll() }
+  scene.look_around()
   Game { outcome: judge(scene), scene, repertoire, turns: @turns + 1 }
 }
 
@@ -50,6 +61,7 @@ pub fn Game.is_about_to_fall(self) -> Bool {
 fn Game.destination(self, direction: Direction) -> Square {
   square = @scene.mime.neighbor(direction) else fail Refusal.edge
   if @scene.park.ground_at(square) is :tree { fail Refusal.tree }
+  if @scene.has_solid(:wall, square) { fail Refusal.wall }
   if @scene.has_stroller_at(square) { fail Refusal.occupied }
   square
 }
@@ -58,6 +70,8 @@ fn Game.destination(self, direction: Direction) -> Square {
 pub fn Game.placement(self, kind: Kind, direction: Direction) -> Prop {
   prop = props.fit(@scene.park, kind, @scene.mime, direction) else fail Refusal.no_fit(kind)
   if prop.squares.any(square => @scene.prop_at(square) is not none) { fail Refusal.overlap }
+  if prop.fills(@scene.park.hat) { fail Refusal.on_hat }
+  if @scene.bodies().any(body => prop.fills(body)) { fail Refusal.occupied }
   prop
 }
 

@@ -90,3 +90,54 @@ test "a spectator crosses only a plank that she believes in herself" {
   expect near.scene.spectators[0].stroll.square().x > 6
   expect far.scene.is_solid(0) and far.scene.spectators[0].stroll.is_returning
 }
+
+test "a solid wall stops the mime, and an unseen one doesn't" {
+  expect played(game_with(["@"], [Spectator(:ada, [(0, 2)])]), "w>>") fails :wall
+  expect played(game_with(["@"]), "w>>>").scene.mime.x == 2
+}
+
+test "a wall needs grass with nobody and no hat on it" {
+  game = game_with([".~", "h@"], [Spectator(:ada, [(2, 1)])])
+  expect played(game, "w^") fails :no_fit(:wall)
+  expect played(game, "w<") fails :on_hat
+  expect played(game, "w>") fails :occupied
+}
+
+test "a solid wall turns back even a spectator who doesn't believe in it" {
+  game = played(
+    game_with(["@"], [Spectator(:ben, [(6, 0), (0, 0)]), Spectator(:ada, [(0, 2)])]),
+    "w>.....",
+  )
+  expect game.scene.spectators[0].opinions == [:unaware]
+  expect game.scene.spectators[0].stroll.square().x == 3
+    and game.scene.spectators[0].stroll.is_returning
+}
+
+// Ben sees the wall made at (1, 0). He can't see it after turns 3 to 6, and can after turn 7.
+fn with_ben_leaving(take others: List<Spectator> = []) -> Game {
+  played(game_with(["@"], [Spectator(:ben, [(2, 1), (6, 1)])] + others), "w>..")
+}
+
+test "a believer who catches the mime inside a wall loses faith for good" {
+  game = played(with_ben_leaving(), "...>")
+  expect game.scene.spectators[0].opinions == [:doubts]
+  expect not played(game, "<..").scene.is_solid(0)
+}
+
+test "walking through a wall behind a believer's back does no harm" {
+  game = played(with_ben_leaving(), "..>>")
+  expect game.scene.spectators[0].opinions == [:believes] and game.scene.is_solid(0)
+}
+
+test "a spectator who walks through a wall spoils it too" {
+  game = played(with_ben_leaving([Spectator(:ada, [(1, 7), (1, 0)])]), "....")
+  expect game.scene.spectators.map(spectator => spectator.opinions[0]) == [:doubts, :unaware]
+}
+
+test "only the believer who was looking loses faith, and only in that prop" {
+  game = played(with_ben_leaving([Spectator(:ada, [(3, 2), (12, 2)])]), "...>")
+  expect game.scene.spectators.map(spectator => spectator.opinions[0]) == [:doubts, :believes]
+
+  two_walls = played(game_with(["@"], [Spectator(:ben, [(1, 1), (6, 1)])]), "w>wv.....>")
+  expect two_walls.scene.spectators[0].opinions == [:doubts, :believes]
+}

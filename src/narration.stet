@@ -8,6 +8,8 @@ pub fn refusal(reason: Refusal) -> Text {
     :act_is_over => "The act is over."
     :edge => "That's the edge of the park."
     :tree => "There's a tree in the way, and it's a real one."
+    :wall => "Your palms meet the wall. Somebody who believes in it is looking."
+    :on_hat => "Not on your hat!"
     :occupied => "Somebody is standing there."
     :none_left(kind) => "You have no {kind.name} left to mime in this act."
     :no_fit(kind) => "Not there. {kind.rule}"

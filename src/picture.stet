@@ -76,6 +76,8 @@ fn scenery(game: Game, square: Square, is_watched: Bool) -> Layer {
 table prop_sprite(kind: Kind, is_solid: Bool) -> Sprite {
   :plank | true  => ["▄▄▄▄", "▀▀▀▀"]
   :plank | false => ["╌╌╌╌", "╌╌╌╌"]
+  :wall  | true  => ["▛▀▀▜", "▙▄▄▟"]
+  :wall  | false => ["┌╌╌┐", "└╌╌┘"]
 }
 
 fn prop_layer(scene: Scene, square: Square) -> Layer? {

@@ -5,14 +5,19 @@ const plank_length = 3
 
 pub table Kind | key: Char | rule: Str {
   plank        | 'p'       | "A plank goes over the water beside you, for up to three squares."
+  wall         | 'w'       | "A wall goes on the grass beside you."
 }
 
 pub data Prop { kind: Kind, squares: List<Square> }
+
+// Says whether somebody on the ground at this square would be inside the prop.
+pub fn Prop.fills(self, square: Square) -> Bool { @kind is :wall and @squares.has(square) }
 
 // Returns the prop that a mime at `from` would make, or none if it doesn't fit the ground there.
 pub fn fit(park: Park, kind: Kind, from: Square, direction: Direction) -> Prop? {
   squares = match kind {
     :plank => run_of(park, from, direction, ground => ground is :water).first_items(plank_length)
+    :wall => run_of(park, from, direction, ground => ground is :grass).first_items(1)
   }
 
   if squares.is_empty() { none } else { Prop { kind, squares } }

@@ -52,6 +52,13 @@ pub fn Scene.has_stroller_at(self, square: Square) -> Bool {
   @spectators.any(spectator => spectator.stroll.square() == square)
 }
 
+pub fn Scene.is_blocked(self, square: Square) -> Bool { @has_solid(:wall, square) }
+
+// Lists the square of everyone who is on the ground.
+pub fn Scene.bodies(self) -> List<Square> {
+  @spectators.map(spectator => spectator.stroll.square()) + [@mime]
+}
+
 pub fn Scene.is_mime_supported(self) -> Bool {
   @park.ground_at(@mime) is :grass or @has_solid(:plank, @mime)
 }
@@ -68,17 +75,24 @@ pub fn Scene.stroll(edit self) {
   @spectators = @spectators.map(spectator => @strolled(spectator))
 }
 
+pub fn Scene.look_around(edit self) {
+  bodies = @bodies()
+  @spectators = @spectators.map(spectator => spectator.after_looking(@park, @props, bodies))
+}
+
 // A spectator waits politely while the mime is in her way.
 fn Scene.strolled(self, spectator: Spectator) -> Spectator {
   if spectator.stroll.ahead() == some(@mime) { return spectator }
-  stroll = spectator.stroll.advanced(square => @has_footing_for(spectator, square))
+  stroll = spectator.stroll.advanced(
+    square => @has_footing_for(spectator, square) and not @is_blocked(square)
+  )
   Spectator { ..spectator, stroll }
 }
 
 // She only trusts a plank that she believes in herself, so it's solid for as long as she's on it.
 fn Scene.has_footing_for(self, spectator: Spectator, square: Square) -> Bool {
   for id, prop in @props {
-    if prop.kind == :plank and prop.squares.has(square) and spectator.believes(id) { return true }
+    if prop.kind is :plank and prop.squares.has(square) and spectator.believes(id) { return true }
   }
 
   @park.ground_at(square) is :grass
