@@ -18,7 +18,7 @@ pub type Refusal =
   | overlap
   | on_hat
 
-pub type Outcome = playing | won | fell
+pub type Outcome = playing | won | fell | bowled_over | hat_stolen
 
 pub type Game {
   pub readonly scene: Scene,
@@ -77,5 +77,7 @@ pub fn Game.placement(self, kind: Kind, direction: Direction) -> Prop {
 
 fn judge(scene: Scene) -> Outcome {
   if not scene.is_mime_supported() { return :fell }
+  if scene.has_dog_at(scene.mime) { return :bowled_over }
+  if scene.has_dog_at(scene.park.hat) { return :hat_stolen }
   if scene.mime == scene.park.hat { :won } else { :playing }
 }

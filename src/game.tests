@@ -1,5 +1,6 @@
 import ./audience { Spectator }
 import ./helpers { game_with, played }
+import ./stroll { Stroll }
 
 test "walking and waiting each take a turn" {
   game = played(game_with(["@"]), ">>.v<")
@@ -140,4 +141,28 @@ test "only the believer who was looking loses faith, and only in that prop" {
 
   two_walls = played(game_with(["@"], [Spectator(:ben, [(1, 1), (6, 1)])]), "w>wv.....>")
   expect two_walls.scene.spectators[0].opinions == [:doubts, :believes]
+}
+
+test "the dog bowls over a mime in its way, and steals a hat" {
+  dog = Stroll([(3, 0), (0, 0)])
+  expect played(game_with(["@"], dog: dog), "...").outcome is :bowled_over
+  expect played(game_with(["h", "", "@"], dog: dog), "...").outcome is :hat_stolen
+  expect played(game_with(["@"], dog: dog), "..>") fails :occupied
+}
+
+test "the mime wins a dead heat for the hat" {
+  expect played(game_with(["h", "", "", "@"], dog: Stroll([(3, 0), (0, 0)])), "^^^").outcome is :won
+}
+
+test "a wall stops the dog only while a believer can see it" {
+  dog = Stroll([(4, 0), (0, 0)])
+  expect played(game_with(["@"], [Spectator(:ada, [(0, 2)])], dog), "w>...").outcome is :playing
+  expect played(game_with(["@"], [Spectator(:ben, [(3, 1), (9, 1)])], dog), "w>...").outcome
+    is :bowled_over
+}
+
+test "a dog that's seen inside a wall spoils it" {
+  ben = Spectator(:ben, [(2, 1), (6, 1)])
+  game = played(game_with(["@"], [ben], Stroll([(1, 7), (1, 0)])), "w>......")
+  expect game.scene.spectators[0].opinions == [:doubts]
 }

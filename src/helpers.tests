@@ -4,6 +4,7 @@ import ./game { Action, Game }
 import ./park { Direction, Park }
 import ./props { Kind }
 import ./scene { Scene }
+import ./stroll { Stroll }
 
 // Puts these rows in the top left corner of a lawn, with the hat out of the way if they have none.
 pub fn park_with(corner: [Str]) -> Park {
@@ -20,8 +21,12 @@ pub fn park_with(corner: [Str]) -> Park {
 }
 
 // The mime has three of every prop.
-pub fn game_with(corner: [Str], take spectators: List<Spectator> = []) -> Game {
-  Game(Scene(park_with(corner), spectators), Kind.all.flat_map(kind => List.filled(3, kind)))
+pub fn game_with(
+  corner: [Str],
+  take spectators: List<Spectator> = [],
+  take dog: Stroll? = none,
+) -> Game {
+  Game(Scene(park_with(corner), spectators, dog), Kind.all.flat_map(kind => List.filled(3, kind)))
 }
 
 table direction_for(symbol: Char) -> Direction? {

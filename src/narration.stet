@@ -22,5 +22,7 @@ pub fn ending(current: Game) -> Text {
     :playing => ""
     :won => "You have your hat!"
     :fell => "Splash!"
+    :bowled_over => "The dog bowls you over."
+    :hat_stolen => "The dog runs off with your hat."
   }
 }

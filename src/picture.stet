@@ -16,6 +16,8 @@ type Sprite = [Text; square_height]
 
 data Layer { sprite: Sprite, color: Color }
 
+const dog_color = Color.numbered(173)
+
 pub table color_of(person: Person) -> Color {
   :ada  => :numbered(226)
   :ben  => :numbered(215)
@@ -59,6 +61,10 @@ fn scenery(game: Game, square: Square, is_watched: Bool) -> Layer {
     }
   }
 
+  if game.scene.dog is some(dog) and dog.route.has(square) {
+    return Layer { sprite: ["    ", if is_watched { " ∴∴ " } else { " ∴  " }], color: dog_color }
+  }
+
   match game.scene.park.ground_at(square) {
     :grass => Layer {
       sprite: ["    ", if is_watched { "  , " } else { "    " }],
@@ -98,11 +104,19 @@ fn figure(game: Game, square: Square) -> Layer? {
     return Layer { sprite: [head, `/█\ `], color: color_of(found.person) }
   }
 
+  if game.scene.dog is some(dog) and dog.square() == square {
+    return Layer { sprite: dog_sprite(dog), color: dog_color }
+  }
+
   if square == game.scene.park.hat {
     return Layer { sprite: [" ▄▄ ", "▄██▄"], color: :numbered(201) }
   }
 
   none
+}
+
+fn dog_sprite(dog: Stroll) -> Sprite {
+  if heading(dog) == "←" { ["●▄▄/", " ╯╰ "] } else { ["\\▄▄●", " ╯╰{heading(dog)}"] }
 }
 
 fn heading(stroll: Stroll) -> Str {
@@ -119,6 +133,7 @@ fn mime_sprite(game: Game) -> Sprite {
   match game.outcome {
     :playing => ["(\") ", `/≡\ `]
     :won => ["▄█▄ ", `\☺/ `]
-    :fell => [`\o/ `, "*** "]
+    :hat_stolen => ["(;) ", `/≡\ `]
+    :fell | :bowled_over => [`\o/ `, "*** "]
   }
 }

@@ -2,19 +2,25 @@
 import ./audience { Spectator }
 import ./park { Park, Square }
 import ./props { Kind, Prop }
+import ./stroll { Stroll }
 
 // A prop is known by its place in `props`, from which nothing is ever removed.
 pub type Scene {
   pub readonly park: Frozen<Park>,
   pub readonly mime: Square,
   pub readonly spectators: List<Spectator>,
+  pub readonly dog: Stroll?,
   pub readonly props: List<Prop> = [],
 }
 
-pub fn Scene.new(take park: Park, take spectators: List<Spectator>) -> Scene {
+pub fn Scene.new(
+  take park: Park,
+  take spectators: List<Spectator>,
+  take dog: Stroll? = none,
+) -> Scene {
   require spectators.all(spectator => spectator.opinions.is_empty())
 
-  Scene { mime: park.start, park: Frozen.of(park), spectators }
+  Scene { mime: park.start, park: Frozen.of(park), spectators, dog }
 }
 
 // Solidity is never stored, so it can't be out of date.
@@ -48,15 +54,22 @@ pub fn Scene.has_solid(self, kind: Kind, square: Square) -> Bool {
   false
 }
 
+pub fn Scene.has_dog_at(self, square: Square) -> Bool {
+  @dog is some(dog) and dog.square() == square
+}
+
 pub fn Scene.has_stroller_at(self, square: Square) -> Bool {
-  @spectators.any(spectator => spectator.stroll.square() == square)
+  @has_dog_at(square) or @spectators.any(spectator => spectator.stroll.square() == square)
 }
 
 pub fn Scene.is_blocked(self, square: Square) -> Bool { @has_solid(:wall, square) }
 
 // Lists the square of everyone who is on the ground.
 pub fn Scene.bodies(self) -> List<Square> {
-  @spectators.map(spectator => spectator.stroll.square()) + [@mime]
+  var squares = @spectators.map(spectator => spectator.stroll.square())
+  if @dog is some(dog) { squares.push(dog.square()) }
+  squares.push(@mime)
+  squares
 }
 
 pub fn Scene.is_mime_supported(self) -> Bool {
@@ -72,6 +85,9 @@ pub fn Scene.add_prop(edit self, take prop: Prop) {
 
 // Everyone moves at once, so each is stopped by what was solid before anyone moved.
 pub fn Scene.stroll(edit self) {
+  @dog = @dog.map(
+    dog => dog.advanced(square => @park.ground_at(square) is :grass and not @is_blocked(square))
+  )
   @spectators = @spectators.map(spectator => @strolled(spectator))
 }
 
