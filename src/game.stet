@@ -2,7 +2,7 @@
 // module knows nothing about keys or the screen.
 import ./park { Direction, Square }
 import ./props { Kind, Prop }
-import ./scene { Scene }
+import ./scene { Mime, Scene }
 
 pub type Action = wait | walk(Direction) | perform(Kind, Direction)
 
@@ -12,8 +12,10 @@ pub type Refusal =
   | edge
   | tree
   | wall
+  | too_high
   | occupied
   | none_left(Kind)
+  | wrong_height(Kind)
   | no_fit(Kind)
   | overlap
   | on_hat
@@ -58,17 +60,28 @@ pub fn Game.is_about_to_fall(self) -> Bool {
   next.outcome is :fell
 }
 
-fn Game.destination(self, direction: Direction) -> Square {
-  square = @scene.mime.neighbor(direction) else fail Refusal.edge
-  if @scene.park.ground_at(square) is :tree { fail Refusal.tree }
+fn Game.destination(self, direction: Direction) -> Mime {
+  square = @scene.mime.square.neighbor(direction) else fail Refusal.edge
+  ground = @scene.park.ground_at(square)
+  if ground is :tree { fail Refusal.tree }
   if @scene.has_solid(:wall, square) { fail Refusal.wall }
-  if @scene.has_stroller_at(square) { fail Refusal.occupied }
-  square
+
+  is_high = @is_high_after_step(square)
+  if not is_high and ground is :terrace { fail Refusal.too_high }
+  if not is_high and @scene.has_stroller_at(square) { fail Refusal.occupied }
+  Mime { square, is_high }
+}
+
+// Stairs are the only way up, and the only way down that isn't a fall.
+fn Game.is_high_after_step(self, square: Square) -> Bool {
+  if not @scene.mime.is_high { return @scene.has_solid(:stairs, square) }
+  @scene.has_high_footing(square) or not @scene.has_solid(:stairs, @scene.mime.square)
 }
 
 // Returns the prop that he'd make by miming in that direction.
 pub fn Game.placement(self, kind: Kind, direction: Direction) -> Prop {
-  prop = props.fit(@scene.park, kind, @scene.mime, direction) else fail Refusal.no_fit(kind)
+  if @scene.mime.is_high != (kind is :rope) { fail Refusal.wrong_height(kind) }
+  prop = props.fit(@scene.park, kind, @scene.mime.square, direction) else fail Refusal.no_fit(kind)
   if prop.squares.any(square => @scene.prop_at(square) is not none) { fail Refusal.overlap }
   if prop.fills(@scene.park.hat) { fail Refusal.on_hat }
   if @scene.bodies().any(body => prop.fills(body)) { fail Refusal.occupied }
@@ -77,7 +90,12 @@ pub fn Game.placement(self, kind: Kind, direction: Direction) -> Prop {
 
 fn judge(scene: Scene) -> Outcome {
   if not scene.is_mime_supported() { return :fell }
-  if scene.has_dog_at(scene.mime) { return :bowled_over }
+  if not scene.mime.is_high and scene.has_dog_at(scene.mime.square) { return :bowled_over }
   if scene.has_dog_at(scene.park.hat) { return :hat_stolen }
-  if scene.mime == scene.park.hat { :won } else { :playing }
+  hat = scene.park.hat
+  if scene.mime == Mime { square: hat, is_high: scene.park.ground_at(hat) is :terrace } {
+    :won
+  } else {
+    :playing
+  }
 }

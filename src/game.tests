@@ -4,7 +4,9 @@ import ./stroll { Stroll }
 
 test "walking and waiting each take a turn" {
   game = played(game_with(["@"]), ">>.v<")
-  expect game.scene.mime == Square { x: 1, y: 1 } and game.turns == 5 and game.outcome is :playing
+  expect game.scene.mime.square == Square { x: 1, y: 1 }
+    and game.turns == 5
+    and game.outcome is :playing
 }
 
 test "trees and the edge of the park stop the mime" {
@@ -94,7 +96,7 @@ test "a spectator crosses only a plank that she believes in herself" {
 
 test "a solid wall stops the mime, and an unseen one doesn't" {
   expect played(game_with(["@"], [Spectator(:ada, [(0, 2)])]), "w>>") fails :wall
-  expect played(game_with(["@"]), "w>>>").scene.mime.x == 2
+  expect played(game_with(["@"]), "w>>>").scene.mime.square.x == 2
 }
 
 test "a wall needs grass with nobody and no hat on it" {
@@ -164,5 +166,51 @@ test "a wall stops the dog only while a believer can see it" {
 test "a dog that's seen inside a wall spoils it" {
   ben = Spectator(:ben, [(2, 1), (6, 1)])
   game = played(game_with(["@"], [ben], Stroll([(1, 7), (1, 0)])), "w>......")
+  expect game.scene.spectators[0].opinions == [:doubts]
+}
+
+fn watched(corner: [Str]) -> Game { game_with(corner, [Spectator(:cleo, [(2, 3)])]) }
+
+test "solid stairs are the only way up to a terrace" {
+  expect played(watched(["@.H"]), "s>>>").outcome is :won
+  expect played(watched(["@.H"]), ">>") fails :too_high
+  expect played(game_with(["@.H"]), "s>>>") fails :too_high
+}
+
+test "the mime can walk down stairs, but falls off a terrace" {
+  down = played(watched(["@.^"]), "s>>><<")
+  expect down.outcome is :playing and down.scene.mime == Mime { square: Square { x: 0, y: 0 } }
+  expect played(watched(["@.^"]), "s>>>v").outcome is :fell
+}
+
+test "stairs and ropes drop the mime when their believer leaves" {
+  leaving = Spectator(:ada, [(0, 2), (12, 2)])
+  stairs = played(game_with(["@"], [leaving]), "s>>...")
+  rope = played(game_with(["@.^..^"], [leaving]), "s>>>r>>...")
+  game = each(stairs, rope)
+  expect game.outcome is :playing and game.after(:wait).outcome is :fell
+}
+
+test "a rope runs from up high to a terrace, and not through trees" {
+  expect played(watched(["@.^.~~H"]), "s>>>r>>>>>").outcome is :won
+  expect played(watched(["@..H"]), "s>>r>>>").outcome is :won
+  expect played(watched(["@.H"]), "r>") fails :wrong_height(:rope)
+  expect played(watched(["@.^~"]), "s>>>p>") fails :wrong_height(:plank)
+  expect played(watched([each("@.^.#.H", "@.^H", "@.^")]), "s>>>r>") fails :no_fit(:rope)
+}
+
+test "the dog passes under a rope, and the mime passes over his hat" {
+  game = game_with(["@.^.h^"], [Spectator(:cleo, [(2, 3)])], Stroll([(3, 5), (3, 0)]))
+  over_dog = played(game, "s>>>r>>")
+  expect over_dog.scene.has_dog_at(over_dog.scene.mime.square) and over_dog.outcome is :playing
+  expect played(over_dog, ">").outcome is :playing and over_dog.scene.is_solid(1)
+}
+
+test "stairs turn the dog back, and are spoiled like a wall" {
+  expect played(
+    game_with(["@"], [Spectator(:ada, [(0, 2)])], Stroll([(4, 0), (0, 0)])),
+    "s>>...",
+  ).outcome is :playing
+  game = played(game_with(["@"], [Spectator(:ben, [(2, 1), (6, 1)])]), "s>.....>")
   expect game.scene.spectators[0].opinions == [:doubts]
 }

@@ -13,7 +13,7 @@ pub fn park_with(corner: [Str]) -> Park {
     lines.push((corner.get(y) else "").pad_end(park.columns, '.'))
   }
 
-  if not corner.any(line => line.contains("h")) {
+  if not corner.any(line => line.lower_ascii().contains("h")) {
     lines[park.rows - 1] = "h".pad_start(park.columns, '.')
   }
 

@@ -21,7 +21,7 @@ pub fn Square.neighbor(self, direction: Direction) -> Square? {
   Square { x: try Column.of(@x + direction.dx), y: try Row.of(@y + direction.dy) }
 }
 
-pub type Ground = grass | water | tree
+pub type Ground = grass | water | tree | terrace
 
 pub type Park {
   ground: [[Ground; columns]; rows],
@@ -33,10 +33,12 @@ table ground_for(symbol: u8) -> Ground? {
   '.' or '@' or 'h' => :grass
   '~'               => :water
   '#'               => :tree
+  '^' or 'H'        => :terrace
   else              => none
 }
 
-// Reads one of the program's own maps, where @ is the mime and h is his hat.
+// Reads one of the program's own maps, where @ is the mime and h is his hat, or H if it's up on
+// a terrace.
 pub fn Park.new(map: Str) -> Park {
   lines = map.lines()
   if lines.size != rows or lines.any(line => line.size != columns) {
@@ -50,7 +52,7 @@ pub fn Park.new(map: Str) -> Park {
       symbol = lines[y][x]
       ground[y][x] = ground_for(symbol) else panic("a map has an unknown symbol")
       if symbol == '@' { start = Square { x, y } }
-      if symbol == 'h' { hat = Square { x, y } }
+      if symbol is 'h' | 'H' { hat = Square { x, y } }
     }
   }
 

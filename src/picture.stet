@@ -29,6 +29,8 @@ table background(ground: Ground, is_watched: Bool) -> Color {
   :grass          | true  => :numbered(22)
   :water          | true  => :numbered(25)
   :water          | false => :numbered(17)
+  :terrace        | true  => :numbered(95)
+  :terrace        | false => :numbered(238)
   :grass or :tree | _     => :numbered(233)
 }
 
@@ -74,16 +76,24 @@ fn scenery(game: Game, square: Square, is_watched: Bool) -> Layer {
       sprite: if is_watched { ["≈   ", "  ≈ "] } else { ["~   ", "  ~ "] },
       color: :numbered(75),
     }
+    :terrace => Layer {
+      sprite: if is_watched { ["┬─┴─", "┴─┬─"] } else { ["┬ ┴ ", "┴ ┬ "] },
+      color: :numbered(181),
+    }
     :tree => Layer { sprite: ["▟██▙", "▝▜▛▘"], color: :numbered(35) }
   }
 }
 
 // A solid prop is filled in, and a faded one is an outline.
 table prop_sprite(kind: Kind, is_solid: Bool) -> Sprite {
-  :plank | true  => ["▄▄▄▄", "▀▀▀▀"]
-  :plank | false => ["╌╌╌╌", "╌╌╌╌"]
-  :wall  | true  => ["▛▀▀▜", "▙▄▄▟"]
-  :wall  | false => ["┌╌╌┐", "└╌╌┘"]
+  :plank  | true  => ["▄▄▄▄", "▀▀▀▀"]
+  :plank  | false => ["╌╌╌╌", "╌╌╌╌"]
+  :wall   | true  => ["▛▀▀▜", "▙▄▄▟"]
+  :wall   | false => ["┌╌╌┐", "└╌╌┘"]
+  :stairs | true  => ["  ▄█", "▄███"]
+  :stairs | false => ["  ┌╌", "┌╌┘ "]
+  :rope   | true  => ["    ", "════"]
+  :rope   | false => ["    ", "┄┄┄┄"]
 }
 
 fn prop_layer(scene: Scene, square: Square) -> Layer? {
@@ -94,7 +104,7 @@ fn prop_layer(scene: Scene, square: Square) -> Layer? {
 }
 
 fn figure(game: Game, square: Square) -> Layer? {
-  if square == game.scene.mime {
+  if square == game.scene.mime.square {
     return Layer { sprite: mime_sprite(game), color: :numbered(231) }
   }
 
@@ -131,6 +141,7 @@ fn heading(stroll: Stroll) -> Str {
 
 fn mime_sprite(game: Game) -> Sprite {
   match game.outcome {
+    :playing if game.scene.mime.is_high => ["(\") ", "─≡─ "]
     :playing => ["(\") ", `/≡\ `]
     :won => ["▄█▄ ", `\☺/ `]
     :hat_stolen => ["(;) ", `/≡\ `]

@@ -6,21 +6,38 @@ const plank_length = 3
 pub table Kind | key: Char | rule: Str {
   plank        | 'p'       | "A plank goes over the water beside you, for up to three squares."
   wall         | 'w'       | "A wall goes on the grass beside you."
+  stairs       | 's'       | "Stairs go on the grass beside you."
+  rope         | 'r'       | "A rope runs from up high, straight across to a terrace."
 }
 
 pub data Prop { kind: Kind, squares: List<Square> }
 
 // Says whether somebody on the ground at this square would be inside the prop.
-pub fn Prop.fills(self, square: Square) -> Bool { @kind is :wall and @squares.has(square) }
+pub fn Prop.fills(self, square: Square) -> Bool {
+  @kind is :wall | :stairs and @squares.has(square)
+}
 
 // Returns the prop that a mime at `from` would make, or none if it doesn't fit the ground there.
 pub fn fit(park: Park, kind: Kind, from: Square, direction: Direction) -> Prop? {
   squares = match kind {
     :plank => run_of(park, from, direction, ground => ground is :water).first_items(plank_length)
-    :wall => run_of(park, from, direction, ground => ground is :grass).first_items(1)
+    :wall | :stairs => run_of(park, from, direction, ground => ground is :grass).first_items(1)
+    :rope => span(park, from, direction)
   }
 
   if squares.is_empty() { none } else { Prop { kind, squares } }
+}
+
+// Lists the squares between `from` and the next terrace, if there's one and no tree is in the way.
+fn span(park: Park, from: Square, direction: Direction) -> List<Square> {
+  gap = run_of(park, from, direction, ground => ground is :grass | :water)
+  if gap.last() is some(last)
+      and last.neighbor(direction) is some(end)
+      and park.ground_at(end) is :terrace {
+    return gap
+  }
+
+  []
 }
 
 // Lists the squares in a straight line after `from`, for as long as their ground is wanted.

@@ -4,10 +4,13 @@ import ./park { Park, Square }
 import ./props { Kind, Prop }
 import ./stroll { Stroll }
 
+// He's high when he's on a terrace, a rope or the top of some stairs. Others pass under a rope.
+pub data Mime { square: Square, is_high: Bool = false }
+
 // A prop is known by its place in `props`, from which nothing is ever removed.
 pub type Scene {
   pub readonly park: Frozen<Park>,
-  pub readonly mime: Square,
+  pub readonly mime: Mime,
   pub readonly spectators: List<Spectator>,
   pub readonly dog: Stroll?,
   pub readonly props: List<Prop> = [],
@@ -20,7 +23,7 @@ pub fn Scene.new(
 ) -> Scene {
   require spectators.all(spectator => spectator.opinions.is_empty())
 
-  Scene { mime: park.start, park: Frozen.of(park), spectators, dog }
+  Scene { mime: Mime { square: park.start }, park: Frozen.of(park), spectators, dog }
 }
 
 // Solidity is never stored, so it can't be out of date.
@@ -62,24 +65,31 @@ pub fn Scene.has_stroller_at(self, square: Square) -> Bool {
   @has_dog_at(square) or @spectators.any(spectator => spectator.stroll.square() == square)
 }
 
-pub fn Scene.is_blocked(self, square: Square) -> Bool { @has_solid(:wall, square) }
+pub fn Scene.is_blocked(self, square: Square) -> Bool {
+  @has_solid(:wall, square) or @has_solid(:stairs, square)
+}
 
 // Lists the square of everyone who is on the ground.
 pub fn Scene.bodies(self) -> List<Square> {
   var squares = @spectators.map(spectator => spectator.stroll.square())
   if @dog is some(dog) { squares.push(dog.square()) }
-  squares.push(@mime)
+  if not @mime.is_high { squares.push(@mime.square) }
   squares
 }
 
-pub fn Scene.is_mime_supported(self) -> Bool {
-  @park.ground_at(@mime) is :grass or @has_solid(:plank, @mime)
+pub fn Scene.has_high_footing(self, square: Square) -> Bool {
+  @park.ground_at(square) is :terrace or @has_solid(:stairs, square) or @has_solid(:rope, square)
 }
 
-pub fn Scene.move_mime(edit self, square: Square) { @mime = square }
+pub fn Scene.is_mime_supported(self) -> Bool {
+  if @mime.is_high { return @has_high_footing(@mime.square) }
+  @park.ground_at(@mime.square) is :grass or @has_solid(:plank, @mime.square)
+}
+
+pub fn Scene.move_mime(edit self, mime: Mime) { @mime = mime }
 
 pub fn Scene.add_prop(edit self, take prop: Prop) {
-  @spectators = @spectators.map(spectator => spectator.after_performance(@park, @mime, prop))
+  @spectators = @spectators.map(spectator => spectator.after_performance(@park, @mime.square, prop))
   @props.push(prop)
 }
 
@@ -98,7 +108,7 @@ pub fn Scene.look_around(edit self) {
 
 // A spectator waits politely while the mime is in her way.
 fn Scene.strolled(self, spectator: Spectator) -> Spectator {
-  if spectator.stroll.ahead() == some(@mime) { return spectator }
+  if not @mime.is_high and spectator.stroll.ahead() == some(@mime.square) { return spectator }
   stroll = spectator.stroll.advanced(
     square => @has_footing_for(spectator, square) and not @is_blocked(square)
   )

@@ -19,7 +19,7 @@ pub fn show(edit app: App) {
 
   if app.game.is_about_to_fall() { ui.label(narration.warning, style: alarm) }
   ui.text(message(app))
-  ui.label("arrows walk  space wait  p plank  w wall  u undo  q quit")
+  ui.label("arrows walk  space wait  p plank  w wall  s stairs  r rope  u undo  q quit")
 }
 
 fn handle_keys(edit app: App) {
