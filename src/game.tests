@@ -145,19 +145,25 @@ test "only the believer who was looking loses faith, and only in that prop" {
   expect two_walls.scene.spectators[0].opinions == [:doubts, :believes]
 }
 
+test "the dog runs two squares a turn, and never jumps over the mime" {
+  expect played(game_with(["@"], dog: Stroll([(3, 1), (9, 1)])), ".").scene
+    .has_dog_at(Square { x: 5, y: 1 })
+  expect played(game_with([".@"], dog: Stroll([(2, 0), (0, 0)])), ".").outcome is :bowled_over
+}
+
 test "the dog bowls over a mime in its way, and steals a hat" {
   dog = Stroll([(3, 0), (0, 0)])
-  expect played(game_with(["@"], dog: dog), "...").outcome is :bowled_over
-  expect played(game_with(["h", "", "@"], dog: dog), "...").outcome is :hat_stolen
-  expect played(game_with(["@"], dog: dog), "..>") fails :occupied
+  expect played(game_with(["@"], dog: dog), "..").outcome is :bowled_over
+  expect played(game_with(["h", "", "@"], dog: dog), "..").outcome is :hat_stolen
+  expect played(game_with(["@"], dog: dog), ".>") fails :occupied
 }
 
 test "the mime wins a dead heat for the hat" {
-  expect played(game_with(["h", "", "", "@"], dog: Stroll([(3, 0), (0, 0)])), "^^^").outcome is :won
+  expect played(game_with(["h", "", "", "@"], dog: Stroll([(6, 0), (0, 0)])), "^^^").outcome is :won
 }
 
 test "a wall stops the dog only while a believer can see it" {
-  dog = Stroll([(4, 0), (0, 0)])
+  dog = Stroll([(8, 0), (0, 0)])
   expect played(game_with(["@"], [Spectator(:ada, [(0, 2)])], dog), "w>...").outcome is :playing
   expect played(game_with(["@"], [Spectator(:ben, [(3, 1), (9, 1)])], dog), "w>...").outcome
     is :bowled_over
@@ -165,7 +171,7 @@ test "a wall stops the dog only while a believer can see it" {
 
 test "a dog that's seen inside a wall spoils it" {
   ben = Spectator(:ben, [(2, 1), (6, 1)])
-  game = played(game_with(["@"], [ben], Stroll([(1, 7), (1, 0)])), "w>......")
+  game = played(game_with(["@"], [ben], Stroll([(8, 7), (1, 7), (1, 0)])), "w>......")
   expect game.scene.spectators[0].opinions == [:doubts]
 }
 
@@ -200,7 +206,7 @@ test "a rope runs from up high to a terrace, and not through trees" {
 }
 
 test "the dog passes under a rope, and the mime passes over his hat" {
-  game = game_with(["@.^.h^"], [Spectator(:cleo, [(2, 3)])], Stroll([(3, 5), (3, 0)]))
+  game = game_with(["@.^.h^"], [Spectator(:cleo, [(2, 3)])], Stroll([(8, 5), (3, 5), (3, 0)]))
   over_dog = played(game, "s>>>r>>")
   expect over_dog.scene.has_dog_at(over_dog.scene.mime.square) and over_dog.outcome is :playing
   expect played(over_dog, ">").outcome is :playing and over_dog.scene.is_solid(1)

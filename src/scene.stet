@@ -95,15 +95,19 @@ pub fn Scene.add_prop(edit self, take prop: Prop) {
 
 // Everyone moves at once, so each is stopped by what was solid before anyone moved.
 pub fn Scene.stroll(edit self) {
-  @dog = @dog.map(
-    dog => dog.advanced(square => @park.ground_at(square) is :grass and not @is_blocked(square))
-  )
+  @dog = @dog.map(dog => @after_bound(@after_bound(dog)))
   @spectators = @spectators.map(spectator => @strolled(spectator))
 }
 
 pub fn Scene.look_around(edit self) {
   bodies = @bodies()
   @spectators = @spectators.map(spectator => spectator.after_looking(@park, @props, bodies))
+}
+
+// The dog makes two bounds a turn, and stops when it reaches the mime or his hat.
+fn Scene.after_bound(self, dog: Stroll) -> Stroll {
+  if dog.square() == @park.hat or @mime == (Mime { square: dog.square() }) { return dog }
+  dog.advanced(square => @park.ground_at(square) is :grass and not @is_blocked(square))
 }
 
 // A spectator waits politely while the mime is in her way.
