@@ -16,7 +16,7 @@ pub type App {
   past: List<Game> = [],
 }
 
-pub fn App.new() -> App { App { game: acts.first() } }
+pub fn App.new() -> App { App { game: acts.all()[0].start } }
 
 pub fn App.choose(edit self, kind: Kind) {
   @prompt = if @game.repertoire.has(kind) { :aiming(kind) } else { :refused(:none_left(kind)) }

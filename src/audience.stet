@@ -15,8 +15,8 @@ pub type Opinion = unaware | believes | doubts
 // She has an opinion of each prop, in the order that they were made.
 pub data Spectator { person: Person, stroll: Stroll, opinions: List<Opinion> = [] }
 
-pub fn Spectator.new(person: Person, corners: [(Int, Int)]) -> Spectator {
-  Spectator { person, stroll: Stroll(corners) }
+pub fn Spectator.new(person: Person, corners: [(Int, Int)], head_start: Size = 0) -> Spectator {
+  Spectator { person, stroll: Stroll(corners, head_start) }
 }
 
 // A spectator looks all around, as far as her sight goes, but not through trees.

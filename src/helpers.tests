@@ -61,3 +61,15 @@ pub fn played(start: Game, script: Str) -> Game {
   for action in actions(script) { current = current.after(action) }
   current
 }
+
+// A way to win each act.
+pub const solutions: List<Text> = [
+  ".......>p>>>>>>",
+  "vv>>>w<>>>>>^^>>",
+  ".v>vv>>>s>>>>",
+  ".vv>>>p>>>>>>>>^^s>>>>",
+  "....>>>s<vw>^<^^r>>>>>>>>>>>>>>",
+  "....w<^^w<v>p>>>>p>>>>>>>",
+  "....<s>>>r>>>>>>>>>>>>>>>>",
+  ".w<............<.>>>>>p>>>>>",
+]

@@ -8,7 +8,7 @@ pub type Stroll {
 } where at < route.size
 
 // The route runs in straight lines from each corner to the next. One corner makes a fixed seat.
-pub fn Stroll.new(corners: [(Int, Int)]) -> Stroll {
+pub fn Stroll.new(corners: [(Int, Int)], head_start: Size = 0) -> Stroll {
   var route = List<Square>()
   for (corner_x, corner_y) in corners {
     corner = Square { x: corner_x, y: corner_y }
@@ -26,7 +26,7 @@ pub fn Stroll.new(corners: [(Int, Int)]) -> Stroll {
     }
   }
 
-  Stroll { route: Frozen.of(route) }
+  Stroll { route: Frozen.of(route), at: head_start }
 }
 
 pub fn Stroll.square(self) -> Square { @route[@at] }
