@@ -1,5 +1,5 @@
 // What the player is doing: the act in progress, its past turns, and the reply to the last key.
-import ./acts
+import ./acts { Act }
 import ./game { Action, Game, Refusal }
 import ./park { Direction }
 import ./props { Kind }
@@ -11,12 +11,30 @@ pub type Prompt =
   | held_back(Action)  // This would make him fall, so it waits to be confirmed.
 
 pub type App {
+  pub readonly acts: Frozen<List<Act>>,
+  pub readonly act_index: Size = 0,
   pub readonly game: Game,
   pub readonly prompt: Prompt = :ready,
-  past: List<Game> = [],
+  past: List<Frozen<Game>> = [],
+  // The fewest turns in which each act has been won so far, by its index.
+  pub readonly best: Map<Size, Size> = Map(),
+} where act_index < acts.size
+
+pub fn App.new(take program: List<Act>) -> App {
+  require not program.is_empty()
+
+  App { game: program[0].start, acts: Frozen.of(program) }
 }
 
-pub fn App.new() -> App { App { game: acts.all()[0].start } }
+pub fn App.act(self) -> read Act { @acts[@act_index] }
+
+// Begins the act that's `offset` places on, going round at the ends. With 0 it starts again.
+pub fn App.begin_act(edit self, offset: Int) {
+  @act_index = (@act_index + offset).floor_mod(@acts.size)
+  @game = @acts[@act_index].start
+  @past.clear()
+  @prompt = :ready
+}
 
 pub fn App.choose(edit self, kind: Kind) {
   @prompt = if @game.repertoire.has(kind) { :aiming(kind) } else { :refused(:none_left(kind)) }
@@ -45,11 +63,15 @@ pub fn App.confirm(edit self) {
 }
 
 fn App.advance(edit self, take next: Game) {
-  @past.push(replace(edit @game, next))
+  if next.outcome is :won {
+    @best[@act_index] = min(next.turns, @best.get(@act_index) else next.turns)
+  }
+
+  @past.push(Frozen.of(replace(edit @game, next)))
   @prompt = :ready
 }
 
 pub fn App.undo(edit self) {
-  if @past.pop() is some(earlier) { @game = earlier }
+  if @past.pop() is some(earlier) { @game = earlier.into_owned() }
   @prompt = :ready
 }

@@ -1,9 +1,10 @@
 import ./audience { Spectator }
-import ./helpers { actions, game_with }
+import ./helpers { actions, game_with, solutions }
 
 // Ben sees the plank made, and loses sight of it on the third turn.
 fn app_after(script: Str) -> App {
-  var app = App { game: game_with(["@~"], [Spectator(:ben, [(2, 1), (9, 1)])]) }
+  start = game_with(["@~"], [Spectator(:ben, [(2, 1), (9, 1)])])
+  var app = App([Act { title: "", hint: "", par: 0, start }])
   for action in actions(script) { app.request(action) }
   app
 }
@@ -37,4 +38,26 @@ test "undo takes back a fall, a prop and what was seen of it, and stops at the s
 
   for _ in 0..3 { app.undo() }
   expect app == app_after("")
+}
+
+test "acts go round at both ends, and undo never leaves an act" {
+  var app = App(acts.all())
+  app.request(:wait)
+  app.begin_act(-1)
+  app.undo()
+  expect app.act().title == "Breaking the Spell" and app.game == app.act().start
+
+  app.begin_act(1)
+  expect app == App(acts.all())
+}
+
+test "a slower win doesn't replace a faster one" {
+  var app = App(acts.all())
+  for delay in [22, 0, 22] {
+    app.begin_act(0)
+    for action in actions(".".repeat(delay) + solutions[0]) { app.request(action) }
+    expect app.game.outcome is :won
+  }
+
+  expect app.best.entry_list().map(entry => (entry.key, entry.value)) == [(0, 14)]
 }

@@ -73,3 +73,8 @@ pub const solutions: List<Text> = [
   "....<s>>>r>>>>>>>>>>>>>>>>",
   ".w<............<.>>>>>p>>>>>",
 ]
+
+// Returns the keys that a player types to play a script.
+pub fn keys_for(script: Str) -> Text {
+  script.replace("^", "k").replace("v", "j").replace("<", "h").replace(">", "l").replace(".", " ")
+}

@@ -6,6 +6,7 @@ import io
 import screen_io { ScreenIo }
 import terminal
 import extra/term_ui as ui
+import ./acts
 import ./app { App }
 import ./view
 
@@ -32,7 +33,7 @@ fn run_on_screen(edit app: App) -> ui.Ending {
 
 fn main() -> u8 {
   _ = cli.read<Options>("invisible-wall") catch e { return cli.report(e) }
-  var app = App.new()
+  var app = App(acts.all())
   ending = run_on_screen(edit app) catch e {
     return io.report(1, "invisible-wall: can't use the terminal: {e}")
   }

@@ -1,9 +1,10 @@
 // Puts what happens into words.
+import ./app { App }
 import ./game { Game, Refusal }
 
 pub const warning = "WARNING: what you're standing on will fade next turn!"
 
-pub fn refusal(reason: Refusal) -> Text {
+fn refusal(reason: Refusal) -> Text {
   match reason {
     :act_is_over => "The act is over."
     :edge => "That's the edge of the park."
@@ -20,16 +21,41 @@ pub fn refusal(reason: Refusal) -> Text {
   }
 }
 
-pub fn ending(current: Game) -> Text {
+// Returns none while the act is still being played.
+fn loss(current: Game) -> Str? {
   match current.outcome {
-    :playing => ""
-    :won => "You have your hat!"
-    :fell => if current.scene.park.ground_at(current.scene.mime.square) is :water {
-      "Splash!"
-    } else {
-      "Thud."
-    }
+    :playing | :won => none
+    :fell if current.scene.park.ground_at(current.scene.mime.square) is :water =>
+      "Splash! You sink without a sound."
+    :fell => "You hang in the air for a moment. Thud."
     :bowled_over => "The dog bowls you over."
     :hat_stolen => "The dog runs off with your hat."
+  }
+}
+
+fn applause(state: App) -> Text {
+  praise = if state.game.turns <= state.act().par { "A flawless performance!" } else { "Bravo!" }
+  next = if state.best.size == state.acts.size {
+    "That's every hat in the park. Take a bow, and press q, or Enter for an encore."
+  } else {
+    "Enter begins the next act."
+  }
+
+  "{praise} You reached your hat in {state.game.turns} turns.\n{next}"
+}
+
+// The two lines below the park.
+pub fn message(state: App) -> Text {
+  if state.game.outcome is :won { return applause(state) }
+  if loss(state.game) is some(text) {
+    return "{text}\nu takes that turn back, and a starts the act again."
+  }
+
+  match state.prompt {
+    :ready => state.act().hint
+    :refused(reason) => refusal(reason)
+    :aiming(kind) => "Which way? Press an arrow, or Esc.\n{kind.rule}"
+    :held_back(_) =>
+      "You would fall!\nChoose another move, press u to go back, or press Enter to do it anyway."
   }
 }

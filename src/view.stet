@@ -7,19 +7,64 @@ import ./park { Direction }
 import ./picture
 import ./props { Kind }
 
+const min_columns = 80
+const min_rows = 24
+
 const alarm = Style { color: :red, bold: true, reverse: true }
 
 // This runs again after every key, so it changes the state only inside a handler.
 pub fn show(edit app: App) {
-  handle_keys(edit app)
-  ui.label("The Invisible Wall")
-  ui.canvas(width: :fixed(picture.width), height: :fixed(picture.height), (edit frame) => {
-    picture.draw(edit frame, app.game)
-  })
+  if ui.is_pressed(:char('q')) { ui.quit() }
+  ui.with_size((columns, rows) => {
+    // No turn is played on a screen where its warning might not fit.
+    if columns < min_columns or rows < min_rows {
+      return ui.text(
+        "The park needs {min_columns} columns and {min_rows} rows. Enlarge the window, or press q to quit."
+      )
+    }
 
-  if app.game.is_about_to_fall() { ui.label(narration.warning, style: alarm) }
-  ui.text(message(app))
-  ui.label("arrows walk  space wait  p plank  w wall  s stairs  r rope  u undo  q quit")
+    handle_keys(edit app)
+    ui.column(padding: ((columns - picture.width) / 2, (rows - min_rows) / 2), () => stage(app))
+  })
+}
+
+fn stage(app: App) {
+  header(app)
+  ui.canvas(height: :fixed(picture.height), (edit frame) => picture.draw(edit frame, app.game))
+  ui.column(height: :fixed(2), () => ui.text(narration.message(app)))
+  repertoire(app)
+  ui.label("arrows walk  space wait  u undo  a again  n/b next/back  q quit", style: Style {
+    dim: true,
+  })
+}
+
+fn header(app: App) {
+  if app.game.is_about_to_fall() {
+    return ui.label(narration.warning, style: alarm, align: :center)
+  }
+
+  ui.row(gap: 2, () => {
+    ui.label("Act {app.act_index + 1}: {app.act().title}", style: Style { bold: true })
+    ui.spacer()
+    ui.label(List.filled_by(app.acts.size, index => medal(app, index)).join(""), style: Style {
+      color: :yellow,
+    })
+
+    ui.label("turn {app.game.turns}, par {app.act().par}")
+  })
+}
+
+fn medal(app: App, index: Size) -> Str {
+  turns = app.best.get(index) else return "·"
+  if turns <= app.acts[index].par { "★" } else { "☆" }
+}
+
+fn repertoire(app: App) {
+  kinds = Kind.all.filter(kind => app.game.repertoire.has(kind))
+  entries =
+    kinds.map(kind => "[{kind.key}] {kind.name} ×{app.game.repertoire.count(left => left == kind)}")
+  list = if entries.is_empty() { "nothing more" } else { entries.join("   ") }
+  ui.label("You can mime: {list}", style: Style { bold: true })
 }
 
 fn handle_keys(edit app: App) {
@@ -28,11 +73,16 @@ fn handle_keys(edit app: App) {
     if ui.is_pressed(:char(kind.key)) { app.choose(kind) }
   }
 
-  if ui.is_pressed(:enter) { app.confirm() }
+  if ui.is_pressed(:enter) {
+    if app.game.outcome is :won { app.begin_act(1) } else { app.confirm() }
+  }
+
   if ui.is_pressed(:char('u')) or ui.is_pressed(:backspace) { app.undo() }
   if ui.is_pressed(:escape) { app.cancel() }
   if ui.is_pressed(:char(' ')) { app.request(:wait) }
-  if ui.is_pressed(:char('q')) { ui.quit() }
+  if ui.is_pressed(:char('a')) { app.begin_act(0) }
+  if ui.is_pressed(:char('n')) { app.begin_act(1) }
+  if ui.is_pressed(:char('b')) { app.begin_act(-1) }
 }
 
 fn pressed_direction() -> Direction? {
@@ -41,14 +91,4 @@ fn pressed_direction() -> Direction? {
   if ui.is_pressed(:left) or ui.is_pressed(:char('h')) { return :left }
   if ui.is_pressed(:right) or ui.is_pressed(:char('l')) { return :right }
   none
-}
-
-fn message(app: App) -> Text {
-  if app.game.outcome is not :playing { return narration.ending(app.game) }
-  match app.prompt {
-    :ready => ""
-    :refused(reason) => narration.refusal(reason)
-    :aiming(kind) => "Which way? {kind.rule}"
-    :held_back(_) => "You would fall! Enter does it anyway, or choose another move."
-  }
 }

@@ -1,8 +1,10 @@
 // A Session runs the view with no terminal.
+import ./acts
+import ./helpers { keys_for, solutions }
 
 // Returns the text on the screen after these keys are typed.
-fn screen_after(keys: Str) -> Text {
-  var app = App.new(), session = ui.Session.new((80, 24))
+fn screen_after(keys: Str, size: (Int, Int) = (80, 24)) -> Text {
+  var app = App(acts.all()), session = ui.Session.new(size)
   session.send_keys(keys, uses_alt: false)
   frame = session.render((edit provider) => with ui.View = edit provider { show(edit app) })
   frame.text()
@@ -38,4 +40,36 @@ test "stepping into the pond takes Enter, and u takes it back" {
 test "the screen warns before the plank fades" {
   expect not screen_after("l        pll ").contains("WARNING")
   expect screen_after("l        pll  ").contains("WARNING")
+}
+
+test "the whole game can be played from the keyboard" {
+  screen = screen_after(solutions.map(script => keys_for(script)).join("\r"))
+  expect screen.contains("That's every hat in the park") and screen.contains("★★★★★★★★")
+}
+
+test "a win over par gets a lesser star" {
+  screen = screen_after(" ".repeat(22) + keys_for(solutions[0]))
+  expect screen.contains("Bravo! You reached your hat in 36 turns.") and screen.contains("☆·······")
+}
+
+test "n, b and a choose the act" {
+  expect screen_after("nnb").contains("Act 2: The Invisible Wall")
+  expect screen_after("njja") == screen_after("n")
+}
+
+test "every hint fits on the screen" {
+  for index, act in acts.all() {
+    expect screen_after("n".repeat(index)).words().list().join(" ").contains(act.hint)
+  }
+}
+
+test "a small window says so, and plays no turns" {
+  var app = App(acts.all()), session = ui.Session.new(each((79, 24), (80, 23)))
+  session.send_keys("ll ")
+  frame = session.render((edit provider) => with ui.View = edit provider { show(edit app) })
+  expect frame.text().contains("Enlarge the window") and app.game.turns == 0
+}
+
+test "a screen of any size can be drawn" (columns: u8, rows: u8) {
+  _ = screen_after("l", (Int(columns), Int(rows)))
 }

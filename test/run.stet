@@ -29,7 +29,7 @@ fn main() {
   :started(child) = exec.start(program, options) else panic("it didn't start")
   terminal = Exec.stream(child, :input) else panic("it has no terminal")
   var screen = tui.Pane.new(80, 24, 0)
-  wait_for(terminal, edit screen, "The Invisible Wall")
+  wait_for(terminal, edit screen, "The Plank")
   terminal.add("kkkh".bytes)
   wait_for(terminal, edit screen, "a tree in the way")
   terminal.add("q".bytes)
