@@ -28,6 +28,9 @@ pub fn App.new(take program: List<Act>) -> App {
 
 pub fn App.act(self) -> read Act { @acts[@act_index] }
 
+// Returns the game as it was a turn ago.
+pub fn App.previous(self) -> read Frozen<Game>? { @past.last() }
+
 // Begins the act that's `offset` places on, going round at the ends. With 0 it starts again.
 pub fn App.begin_act(edit self, offset: Int) {
   @act_index = (@act_index + offset).floor_mod(@acts.size)

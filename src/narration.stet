@@ -1,6 +1,8 @@
 // Puts what happens into words.
 import ./app { App }
+import ./audience { Spectator }
 import ./game { Game, Refusal }
+import ./scene { Scene }
 
 pub const warning = "WARNING: what you're standing on will fade next turn!"
 
@@ -44,6 +46,79 @@ fn applause(state: App) -> Text {
   "{praise} You reached your hat in {state.game.turns} turns.\n{next}"
 }
 
+fn prop_name(now: Scene, id: Size) -> Text { "{now.props[id].kind.name} {id + 1}" }
+
+// Says what was learned, doubted, lost from sight or seen again in the last turn.
+fn news(before: Scene, now: Scene) -> List<Text> {
+  var doubts = List<Text>(), changes = List<Text>()
+  for id in 0..before.props.size {
+    name = prop_name(now, id)
+    for index, spectator in now.spectators {
+      if before.spectators[index].believes(id) and not spectator.believes(id) {
+        doubts.push(
+          "{spectator.person.title} sees {intruder(now, id)} inside {name}, and loses faith in it!"
+        )
+      }
+    }
+
+    if before.is_solid(id) and not now.is_solid(id) {
+      changes.push("No believer can see {name} now.")
+    }
+
+    if now.is_solid(id) and not before.is_solid(id) {
+      changes.push("A believer can see {name} again.")
+    }
+  }
+
+  if now.props.size > before.props.size { changes.insert(0, reception(now, before.props.size)) }
+  doubts + changes
+}
+
+fn reception(now: Scene, id: Size) -> Text {
+  names = now.spectators
+    .filter(spectator => spectator.believes(id))
+    .map(spectator => "{spectator.person.title}")
+  if names.is_empty() {
+    return "Nobody saw that, so it will never be solid. Press u to take it back."
+  }
+
+  "{names.join(" and ")} saw you make {prop_name(now, id)}."
+}
+
+fn intruder(now: Scene, id: Size) -> Str {
+  square = now.props[id].squares[0]
+  if now.mime.square == square {
+    "you"
+  } else if now.has_dog_at(square) {
+    "the dog"
+  } else {
+    "somebody"
+  }
+}
+
+// One line on whether a spectator can see the mime, and what she thinks of each prop that she
+// knows.
+pub fn state_of_mind(now: Scene, spectator: Spectator) -> Text {
+  var held = List<Text>(), remembered = List<Text>(), doubted = List<Text>()
+  for id, opinion in spectator.opinions {
+    name = prop_name(now, id)
+    match opinion {
+      :unaware => {}
+      :believes if spectator.sees_prop(now.park, now.props[id]) => held.push(name)
+      :believes => remembered.push(name)
+      :doubts => doubted.push(name)
+    }
+  }
+
+  var clauses = List<Text>()
+  for (verb, names) in [("holds up", held), ("remembers", remembered), ("doubts", doubted)] {
+    if not names.is_empty() { clauses.push("{verb} {names.join(", ")}") }
+  }
+
+  attention = if spectator.sees(now.park, now.mime.square) { "watching" } else { "away" }
+  "{spectator.person.title.pad_end(5)}{attention.pad_end(10)}{clauses.join("; ")}"
+}
+
 // The two lines below the park.
 pub fn message(state: App) -> Text {
   if state.game.outcome is :won { return applause(state) }
@@ -52,7 +127,15 @@ pub fn message(state: App) -> Text {
   }
 
   match state.prompt {
-    :ready => state.act().hint
+    :ready => {
+      lines = if state.previous() is some(before) {
+        news(before.scene, state.game.scene)
+      } else {
+        []
+      }
+
+      if lines.is_empty() { state.act().hint } else { lines.join(" ") }
+    }
     :refused(reason) => refusal(reason)
     :aiming(kind) => "Which way? Press an arrow, or Esc.\n{kind.rule}"
     :held_back(_) =>

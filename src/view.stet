@@ -2,10 +2,12 @@
 import extra/term_ui as ui
 import extra/tui { Style }
 import ./app { App }
+import ./audience { Person }
 import ./narration
 import ./park { Direction }
 import ./picture
 import ./props { Kind }
+import ./scene { Scene }
 
 const min_columns = 80
 const min_rows = 24
@@ -31,6 +33,7 @@ pub fn show(edit app: App) {
 fn stage(app: App) {
   header(app)
   ui.canvas(height: :fixed(picture.height), (edit frame) => picture.draw(edit frame, app.game))
+  roster(app.game.scene)
   ui.column(height: :fixed(2), () => ui.text(narration.message(app)))
   repertoire(app)
   ui.label("arrows walk  space wait  u undo  a again  n/b next/back  q quit", style: Style {
@@ -57,6 +60,16 @@ fn header(app: App) {
 fn medal(app: App, index: Size) -> Str {
   turns = app.best.get(index) else return "·"
   if turns <= app.acts[index].par { "★" } else { "☆" }
+}
+
+fn roster(now: Scene) {
+  ui.column(height: :fixed(Person.all.size), () => {
+    for spectator in now.spectators {
+      ui.label(narration.state_of_mind(now, spectator), style: Style {
+        color: picture.color_of(spectator.person),
+      })
+    }
+  })
 }
 
 fn repertoire(app: App) {

@@ -73,3 +73,26 @@ test "a small window says so, and plays no turns" {
 test "a screen of any size can be drawn" (columns: u8, rows: u8) {
   _ = screen_after("l", (Int(columns), Int(rows)))
 }
+
+fn in_act(number: Int, script: Str) -> Text {
+  screen_after("n".repeat(number - 1) + keys_for(script))
+}
+
+test "the screen says who saw a prop made" {
+  expect in_act(1, ">p>").contains("Nobody saw that")
+  expect in_act(7, "....<s>>>r>").contains("Ada and Ben saw you make rope 2.")
+}
+
+test "the screen follows what a spectator thinks of a wall" {
+  expect in_act(8, ".w<").contains("Ben  watching  holds up wall 1")
+  expect in_act(8, ".w<......").contains("Ben  away      remembers wall 1")
+
+  caught = in_act(8, ".w<............<")
+  expect caught.contains("Ben sees you inside wall 1, and loses faith in it!")
+  expect caught.contains("doubts wall 1")
+}
+
+test "the screen says when a prop fades, and when it's back" {
+  expect in_act(1, ".......>p>.....").contains("No believer can see plank 1 now.")
+  expect in_act(1, ".......>p>" + ".".repeat(21)).contains("A believer can see plank 1 again.")
+}
