@@ -115,7 +115,8 @@ pub fn state_of_mind(now: Scene, spectator: Spectator) -> Text {
     if not names.is_empty() { clauses.push("{verb} {names.join(", ")}") }
   }
 
-  attention = if spectator.sees(now.park, now.mime.square) { "watching" } else { "away" }
+  if clauses.is_empty() { clauses.push("has seen nothing made") }
+  attention = if spectator.sees(now.park, now.mime.square) { "sees you" } else { "" }
   "{spectator.person.title.pad_end(5)}{attention.pad_end(10)}{clauses.join("; ")}"
 }
 

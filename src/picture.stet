@@ -2,7 +2,7 @@
 import extra/tui { Color, Frame, Style }
 import ./audience { Person }
 import ./game { Game }
-import ./park { Ground, Square }
+import ./park { Direction, Ground, Square }
 import ./props { Kind }
 import ./scene { Scene }
 import ./stroll { Stroll }
@@ -14,9 +14,11 @@ pub const height = park.rows * square_height
 
 type Sprite = [Text; square_height]
 
-data Layer { sprite: Sprite, color: Color }
-
-const dog_color = Color.numbered(173)
+const white = Color.numbered(231)
+const gray = Color.numbered(246)
+const red = Color.numbered(203)
+const pink = Color.numbered(213)
+const brown = Color.numbered(173)
 
 pub table color_of(person: Person) -> Color {
   :ada  => :numbered(226)
@@ -34,57 +36,24 @@ table background(ground: Ground, is_watched: Bool) -> Color {
   :grass or :tree | _     => :numbered(233)
 }
 
-pub fn draw(edit frame: Frame, game: Game) {
-  for y in 0..park.rows {
-    for x in 0..park.columns { draw_square(edit frame, game, Square { x, y }) }
-  }
+table ground_sprite(ground: Ground, is_watched: Bool) -> Sprite {
+  :grass   | true  => ["    ", "  , "]
+  :grass   | false => ["    ", "    "]
+  :water   | true  => ["≈   ", "  ≈ "]
+  :water   | false => ["~   ", "  ~ "]
+  :terrace | true  => ["┬─┴─", "┴─┬─"]
+  :terrace | false => ["┬ ┴ ", "┴ ┬ "]
+  :tree    | _     => ["▟██▙", "▝▜▛▘"]
 }
 
-fn draw_square(edit frame: Frame, game: Game, square: Square) {
-  is_watched = game.scene.spectators.any(spectator => spectator.sees(game.scene.park, square))
-  layer =
-    figure(game, square) else prop_layer(game.scene, square) else scenery(game, square, is_watched)
-  style = Style {
-    color: layer.color,
-    background: background(game.scene.park.ground_at(square), is_watched),
-  }
-
-  for row, line in layer.sprite {
-    frame.put(square.x * square_width, square.y * square_height + row, line, style)
-  }
+table ground_color(ground: Ground) -> Color {
+  :grass   => :numbered(71)
+  :water   => :numbered(75)
+  :terrace => :numbered(181)
+  :tree    => :numbered(29)
 }
 
-fn scenery(game: Game, square: Square, is_watched: Bool) -> Layer {
-  if game.scene.spectators.first_where(spectator => spectator.stroll.route.has(square))
-      is some(owner) {
-    return Layer {
-      sprite: ["    ", if is_watched { " ∘∘ " } else { " ·· " }],
-      color: color_of(owner.person),
-    }
-  }
-
-  if game.scene.dog is some(dog) and dog.route.has(square) {
-    return Layer { sprite: ["    ", if is_watched { " ∴∴ " } else { " ∴  " }], color: dog_color }
-  }
-
-  match game.scene.park.ground_at(square) {
-    :grass => Layer {
-      sprite: ["    ", if is_watched { "  , " } else { "    " }],
-      color: :numbered(71),
-    }
-    :water => Layer {
-      sprite: if is_watched { ["≈   ", "  ≈ "] } else { ["~   ", "  ~ "] },
-      color: :numbered(75),
-    }
-    :terrace => Layer {
-      sprite: if is_watched { ["┬─┴─", "┴─┬─"] } else { ["┬ ┴ ", "┴ ┬ "] },
-      color: :numbered(181),
-    }
-    :tree => Layer { sprite: ["▟██▙", "▝▜▛▘"], color: :numbered(35) }
-  }
-}
-
-// A solid prop is filled in, and a faded one is an outline.
+// A solid prop is drawn with heavy lines, and a faded one with dashes.
 table prop_sprite(kind: Kind, is_solid: Bool) -> Sprite {
   :plank  | true  => ["▄▄▄▄", "▀▀▀▀"]
   :plank  | false => ["╌╌╌╌", "╌╌╌╌"]
@@ -93,58 +62,123 @@ table prop_sprite(kind: Kind, is_solid: Bool) -> Sprite {
   :stairs | true  => ["  ▄█", "▄███"]
   :stairs | false => ["  ┌╌", "┌╌┘ "]
   :rope   | true  => ["    ", "════"]
-  :rope   | false => ["    ", "┄┄┄┄"]
+  :rope   | false => ["    ", "╌╌╌╌"]
 }
 
-fn prop_layer(scene: Scene, square: Square) -> Layer? {
-  id = try scene.prop_at(square)
-  is_solid = scene.is_solid(id)
-  color = Color.numbered(if is_solid { 231 } else { 245 })
-  Layer { sprite: prop_sprite(scene.props[id].kind, is_solid), color }
+// `aim` is the prop that the player has chosen but not yet placed.
+pub fn draw(edit frame: Frame, current: Game, aim: Kind?) {
+  now = current.scene
+  for y in 0..park.rows {
+    for x in 0..park.columns { draw_ground(edit frame, now, Square { x, y }) }
+  }
+
+  for id in 0..now.props.size {
+    if now.has_believer(id) { draw_prop(edit frame, now, id) }
+  }
+
+  if aim is some(kind) { draw_choices(edit frame, current, kind) }
+  if current.outcome is not :hat_stolen {
+    paint(edit frame, now, now.park.hat, [" ▄▄ ", "▄██▄"], pink)
+  }
+
+  for spectator in now.spectators {
+    head = "({spectator.person.title.first_bytes(1)}){heading(spectator.stroll)}"
+    paint(edit frame, now, spectator.stroll.square(), [head, `/█\`], color_of(spectator.person))
+  }
+
+  if now.dog is some(dog) { paint(edit frame, now, dog.square(), dog_sprite(dog), brown) }
+  is_in_danger = current.is_about_to_fall()
+  paint(
+    edit frame,
+    now,
+    now.mime.square,
+    mime_sprite(current, is_in_danger),
+    if is_in_danger { red } else { white },
+  )
 }
 
-fn figure(game: Game, square: Square) -> Layer? {
-  if square == game.scene.mime.square {
-    return Layer { sprite: mime_sprite(game), color: :numbered(231) }
+// A figure is narrower than its square, so that the edge of any prop there still shows.
+fn paint(edit frame: Frame, now: Scene, square: Square, sprite: Sprite, color: Color) {
+  style = Style {
+    color,
+    background: background(now.park.ground_at(square), is_watched(now, square)),
   }
 
-  if game.scene.spectators.first_where(spectator => spectator.stroll.square() == square)
-      is some(found) {
-    head = "({found.person.title.first_bytes(1)}){heading(found.stroll)}"
-    return Layer { sprite: [head, `/█\ `], color: color_of(found.person) }
+  for row, line in sprite {
+    frame.put(square.x * square_width, square.y * square_height + row, line, style)
+  }
+}
+
+fn is_watched(now: Scene, square: Square) -> Bool {
+  now.spectators.any(spectator => spectator.sees(now.park, square))
+}
+
+fn draw_ground(edit frame: Frame, now: Scene, square: Square) {
+  (ground, is_lit) = (now.park.ground_at(square), is_watched(now, square))
+  paint(edit frame, now, square, ground_sprite(ground, is_lit), ground_color(ground))
+  if now.dog is some(dog) and dog.route.has(square) {
+    paint(edit frame, now, square, [" ∴", ""], brown)
   }
 
-  if game.scene.dog is some(dog) and dog.square() == square {
-    return Layer { sprite: dog_sprite(dog), color: dog_color }
+  for spectator in now.spectators {
+    if spectator.stroll.route.has(square) {
+      paint(
+        edit frame,
+        now,
+        square,
+        ["", if is_lit { " •• " } else { " ·· " }],
+        color_of(spectator.person),
+      )
+    }
+  }
+}
+
+fn draw_prop(edit frame: Frame, now: Scene, id: Size) {
+  (prop, is_solid) = (now.props[id], now.is_solid(id))
+  color = if is_solid { white } else { gray }
+  for square in prop.squares {
+    paint(edit frame, now, square, prop_sprite(prop.kind, is_solid), color)
   }
 
-  if square == game.scene.park.hat {
-    return Layer { sprite: [" ▄▄ ", "▄██▄"], color: :numbered(201) }
-  }
+  paint(edit frame, now, prop.squares[0], ["{id + 1}", ""], color)
+}
 
-  none
+fn draw_choices(edit frame: Frame, current: Game, kind: Kind) {
+  for direction in Direction.all {
+    prop = current.placement(kind, direction) catch _ { continue }
+    for square in prop.squares {
+      paint(edit frame, current.scene, square, prop_sprite(kind, false), pink)
+    }
+
+    paint(edit frame, current.scene, prop.squares[0], [" {arrow(direction)} ", ""], pink)
+  }
+}
+
+table arrow(direction: Direction) -> Str {
+  :up    => "↑"
+  :down  => "↓"
+  :left  => "←"
+  :right => "→"
+}
+
+// The arrow is left out at the end of a route, where the next move is to turn round.
+fn heading(walk: Stroll) -> Str {
+  ahead = walk.ahead() else return ""
+  direction = Direction.all.first_where(way => walk.square().neighbor(way) == some(ahead))
+  arrow(direction else panic("a route's squares are next to each other"))
 }
 
 fn dog_sprite(dog: Stroll) -> Sprite {
-  if heading(dog) == "←" { ["●▄▄/", " ╯╰ "] } else { ["\\▄▄●", " ╯╰{heading(dog)}"] }
+  way = heading(dog)
+  if way == "←" { ["●▄▄/", "←╯╰"] } else { [`\▄▄●`, " ╯╰{way}"] }
 }
 
-fn heading(stroll: Stroll) -> Str {
-  here = stroll.square()
-  ahead = stroll.ahead() else return " "
-  if ahead.x != here.x {
-    return if ahead.x < here.x { "←" } else { "→" }
-  }
-
-  if ahead.y < here.y { "↑" } else { "↓" }
-}
-
-fn mime_sprite(game: Game) -> Sprite {
-  match game.outcome {
-    :playing if game.scene.mime.is_high => ["(\") ", "─≡─ "]
-    :playing => ["(\") ", `/≡\ `]
+fn mime_sprite(current: Game, is_in_danger: Bool) -> Sprite {
+  head = if is_in_danger { "(!)" } else { `(")` }
+  match current.outcome {
+    :playing => [head, if current.scene.mime.is_high { "─≡─" } else { `/≡\` }]
     :won => ["▄█▄ ", `\☺/ `]
-    :hat_stolen => ["(;) ", `/≡\ `]
+    :hat_stolen => ["(;)", `/≡\`]
     :fell | :bowled_over => [`\o/ `, "*** "]
   }
 }

@@ -32,7 +32,8 @@ pub fn show(edit app: App) {
 
 fn stage(app: App) {
   header(app)
-  ui.canvas(height: :fixed(picture.height), (edit frame) => picture.draw(edit frame, app.game))
+  aim: Kind? = if app.prompt is :aiming(kind) { kind } else { none }
+  ui.canvas(height: :fixed(picture.height), (edit frame) => picture.draw(edit frame, app.game, aim))
   roster(app.game.scene)
   ui.column(height: :fixed(2), () => ui.text(narration.message(app)))
   repertoire(app)

@@ -27,7 +27,7 @@ test "a spectator is drawn with the way that she's heading" {
 
 test "a prop's key and then a direction mimes it, unless Esc comes between" {
   expect screen_after("p").contains("Which way?")
-  expect screen_after("l        pl").contains("▄▄▄▄▄▄▄▄▄▄▄▄")
+  expect screen_after("l        pl").contains("1▄▄▄▄▄▄▄▄▄▄▄")
   expect screen_after("p\x1bl") == screen_after("l")
 }
 
@@ -84,8 +84,8 @@ test "the screen says who saw a prop made" {
 }
 
 test "the screen follows what a spectator thinks of a wall" {
-  expect in_act(8, ".w<").contains("Ben  watching  holds up wall 1")
-  expect in_act(8, ".w<......").contains("Ben  away      remembers wall 1")
+  expect in_act(8, ".w<").contains("Ben  sees you  holds up wall 1")
+  expect in_act(8, ".w<......").contains("Ben            remembers wall 1")
 
   caught = in_act(8, ".w<............<")
   expect caught.contains("Ben sees you inside wall 1, and loses faith in it!")
@@ -95,4 +95,14 @@ test "the screen follows what a spectator thinks of a wall" {
 test "the screen says when a prop fades, and when it's back" {
   expect in_act(1, ".......>p>.....").contains("No believer can see plank 1 now.")
   expect in_act(1, ".......>p>" + ".".repeat(21)).contains("A believer can see plank 1 again.")
+}
+
+test "while he aims, the park shows where the prop would go" {
+  expect in_act(1, ">p").contains(" → ╌╌╌╌╌╌╌╌╌")
+  expect not in_act(1, "p").contains("╌")
+}
+
+test "a faded prop is dashed, and a mime in danger is marked" {
+  expect in_act(1, ".......>p>.....").contains("1╌╌╌╌╌╌╌╌╌╌╌")
+  expect in_act(1, ".......>p>>...").contains("(!)")
 }
