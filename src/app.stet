@@ -7,7 +7,8 @@ import ./props { Kind }
 pub type Prompt =
   | ready
   | refused(Refusal)
-  | aiming(Kind)       // He has chosen a prop, and the next direction says where it goes.
+  | aiming(Kind)  // He has chosen a prop, and the next direction says where it goes.
+  | reading_rules
   | held_back(Action)  // This would make him fall, so it waits to be confirmed.
 
 pub type App {
@@ -42,6 +43,8 @@ pub fn App.begin_act(edit self, offset: Int) {
 pub fn App.choose(edit self, kind: Kind) {
   @prompt = if @game.repertoire.has(kind) { :aiming(kind) } else { :refused(:none_left(kind)) }
 }
+
+pub fn App.open_rules(edit self) { @prompt = :reading_rules }
 
 pub fn App.cancel(edit self) { @prompt = :ready }
 

@@ -6,6 +6,30 @@ import ./scene { Scene }
 
 pub const warning = "WARNING: what you're standing on will fade next turn!"
 
+pub const rules = """
+  Reach your hat. You take a turn, and then everyone else does.
+
+  BELIEF   A spectator believes in a prop if she sees both you and the place as
+           you mime it. The lit squares are the ones that somebody can see.
+  SOLIDITY A prop is solid exactly while a believer can see some part of it.
+           Otherwise it's drawn in dashes, and anyone can pass through.
+  DOUBT    A believer who comes back to find somebody inside a wall or stairs
+           loses faith in that prop for good.
+  PEOPLE   They follow their dotted paths, turn round at anything solid, and
+           wait if you're in the way. They cross planks that they believe in.
+  THE DOG  It runs two squares a turn along its tracks, and believes in nothing.
+  FALLING  A red banner means that your support goes next turn if you stay put.
+           A move that ends in a fall isn't played until you press Enter.
+
+  arrows or h j k l   walk            space   wait a turn
+  p, then an arrow    mime a plank    u       take back a turn
+  w, then an arrow    mime a wall     a       start the act again
+  s, then an arrow    mime stairs     n, b    next act, or back one
+  r, then an arrow    mime a rope     q       quit
+
+  Press ? or Esc to go back to the park.
+  """
+
 fn refusal(reason: Refusal) -> Text {
   match reason {
     :act_is_over => "The act is over."
@@ -128,7 +152,7 @@ pub fn message(state: App) -> Text {
   }
 
   match state.prompt {
-    :ready => {
+    :ready | :reading_rules => {
       lines = if state.previous() is some(before) {
         news(before.scene, state.game.scene)
       } else {

@@ -25,9 +25,18 @@ pub fn show(edit app: App) {
       )
     }
 
+    if app.prompt is :reading_rules { return rules(edit app) }
+
     handle_keys(edit app)
     ui.column(padding: ((columns - picture.width) / 2, (rows - min_rows) / 2), () => stage(app))
   })
+}
+
+fn rules(edit app: App) {
+  ui.label("The Invisible Wall", style: Style { bold: true })
+  ui.separator()
+  for line in narration.rules.lines() { ui.label(line) }
+  if ui.is_pressed(:char('?')) or ui.is_pressed(:escape) { app.cancel() }
 }
 
 fn stage(app: App) {
@@ -37,9 +46,10 @@ fn stage(app: App) {
   roster(app.game.scene)
   ui.column(height: :fixed(2), () => ui.text(narration.message(app)))
   repertoire(app)
-  ui.label("arrows walk  space wait  u undo  a again  n/b next/back  q quit", style: Style {
-    dim: true,
-  })
+  ui.label(
+    "arrows walk  space wait  u undo  a again  n/b next/back  ? rules  q quit",
+    style: Style { dim: true },
+  )
 }
 
 fn header(app: App) {
@@ -92,6 +102,7 @@ fn handle_keys(edit app: App) {
   }
 
   if ui.is_pressed(:char('u')) or ui.is_pressed(:backspace) { app.undo() }
+  if ui.is_pressed(:char('?')) { app.open_rules() }
   if ui.is_pressed(:escape) { app.cancel() }
   if ui.is_pressed(:char(' ')) { app.request(:wait) }
   if ui.is_pressed(:char('a')) { app.begin_act(0) }

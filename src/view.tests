@@ -106,3 +106,9 @@ test "a faded prop is dashed, and a mime in danger is marked" {
   expect in_act(1, ".......>p>.....").contains("1╌╌╌╌╌╌╌╌╌╌╌")
   expect in_act(1, ".......>p>>...").contains("(!)")
 }
+
+test "the rules fit on the screen, and no turn is played behind them" {
+  screen = screen_after("?")
+  expect narration.rules.lines().all(line => screen.contains(line))
+  expect screen_after("?lll " + each("?", "\x1b")) == screen_after("")
+}
