@@ -112,3 +112,25 @@ test "the rules fit on the screen, and no turn is played behind them" {
   expect narration.rules.lines().all(line => screen.contains(line))
   expect screen_after("?lll " + each("?", "\x1b")) == screen_after("")
 }
+
+test "no keys make the mime fall, apart from Enter after a warning" (
+  act: u8,
+  known: u8,
+  choices: List<u8>,
+) {
+  index = Int(act) % solutions.size
+  var app = App(acts.all()), session = ui.Session.new((80, 24))
+  session.send_keys("n".repeat(index) + keys_for(solutions[index].first_bytes(Int(known) % 32)))
+  var screen =
+    session.render((edit provider) => with ui.View = edit provider { show(edit app) }).text()
+  for choice in choices.first_items(60) {
+    events = session.active_events()
+    event = events[choice % events.size]
+    was_playing = app.game.outcome is :playing
+    was_warned = screen.contains("You would fall!")
+    session.send_event(event)
+    screen =
+      session.render((edit provider) => with ui.View = edit provider { show(edit app) }).text()
+    if was_playing and app.game.outcome is :fell { expect was_warned and event is :key(:enter, _) }
+  }
+}
