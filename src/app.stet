@@ -54,6 +54,12 @@ pub fn App.point(edit self, direction: Direction) {
 
 // Plays a turn, unless it would end in a fall. Asking twice doesn't confirm, since keys repeat.
 pub fn App.request(edit self, action: Action) {
+  // This never makes him fall, and holds a turn back only if that turn would.
+  claim if @game.outcome is :fell { @game == old @game }
+  claim (@prompt is :held_back(_)) == (old @game).would_fall(action)
+  claim if @prompt is :held_back(held) { held == action and @game == old @game }
+  claim if (old @game).after(action) returns next and next.outcome is not :fell { @game == next }
+
   next = @game.after(action) catch refusal {
     @prompt = :refused(refusal)
     return
@@ -64,6 +70,8 @@ pub fn App.request(edit self, action: Action) {
 
 // Plays the turn that the player was warned about.
 pub fn App.confirm(edit self) {
+  claim if old @prompt is not :held_back(_) { @game == old @game }
+
   :held_back(action) = @prompt else return
   @advance(@game.after(action) catch _ { panic("an action that was held back is still allowed") })
 }

@@ -37,6 +37,12 @@ pub fn Spectator.believes(self, id: Size) -> Bool { @opinions[id] is :believes }
 
 // To see a prop made, she has to see both the mime and the place where he puts it.
 pub fn Spectator.after_performance(self, park: Park, mime: Square, prop: Prop) -> Spectator {
+  claim result.person == @person and result.stroll == @stroll
+  claim result.opinions
+    == @opinions + [
+      if @sees(park, mime) and @sees_prop(park, prop) { Opinion.believes } else { Opinion.unaware },
+    ]
+
   var next = self
   next.opinions.push(
     if @sees(park, mime) and @sees_prop(park, prop) { :believes } else { :unaware }
@@ -44,15 +50,28 @@ pub fn Spectator.after_performance(self, park: Park, mime: Square, prop: Prop) -
   next
 }
 
+// Says whether she can see one of these bodies inside the prop.
+pub fn Spectator.catches(self, park: Park, prop: Prop, bodies: [Square]) -> Bool {
+  bodies.any(body => prop.fills(body) and @sees(park, body))
+}
+
 // She stops believing in each prop that she can see somebody inside.
 pub fn Spectator.after_looking(self, park: Park, made: [Prop], bodies: [Square]) -> Spectator {
   require made.size == @opinions.size
 
+  claim result.person == @person and result.stroll == @stroll and result.opinions.size == made.size
+  claim every id in 0..made.size {
+    result.opinions[id]
+      == if @believes(id) and @catches(park, made[id], bodies) {
+        Opinion.doubts
+      } else {
+        @opinions[id]
+      }
+  }
+
   var next = self
   for id, prop in made {
-    if @believes(id) and bodies.any(body => prop.fills(body) and @sees(park, body)) {
-      next.opinions[id] = :doubts
-    }
+    if @believes(id) and @catches(park, prop, bodies) { next.opinions[id] = :doubts }
   }
 
   next

@@ -1,5 +1,6 @@
 // The rules of one act: what the mime may do, the order of a turn, and how the act ends. This
 // module knows nothing about keys or the screen.
+import ./audience { Opinion }
 import ./park { Direction, Square }
 import ./props { Kind, Prop }
 import ./scene { Mime, Scene }
@@ -29,14 +30,52 @@ pub type Game {
   pub readonly turns: Size = 0,
   pub readonly outcome: Outcome = :playing,
 }
+  // Nobody is ever inside a solid wall or solid stairs.
+  claim @scene.is_everyone_outside_solids()
+  // The mime has fallen exactly when there's nothing real or solid under him.
+  claim (@outcome is :fell) == not @scene.is_mime_supported()
 
 pub fn Game.new(take scene: Scene, take repertoire: List<Kind>) -> Game {
+  require scene.props.is_empty() and scene.is_mime_supported()
+
   Game { scene, repertoire }
 }
 
 // Returns the game as it will be one turn from now. The mime acts, then everyone else moves,
 // and then the spectators take in what they see.
 pub fn Game.after(self, action: Action) -> Game {
+  claim if action is :wait { succeeds == (@outcome is :playing) }
+  claim if succeeds {
+    result.scene.spectators.size == @scene.spectators.size
+      and result.scene.props.size
+        == @scene.props.size + if action is :perform(_, _) { 1 } else { 0 }
+      and result.scene.props[..@scene.props.size] == @scene.props
+  }
+
+  // A spectator knows of a new prop exactly when she saw both the mime and the place.
+  claim if succeeds and action is :perform(_, _) {
+    every index, witness in @scene.spectators {
+      (result.scene.spectators[index].opinions[@scene.props.size] is not :unaware)
+        == (witness.sees(@scene.park, @scene.mime.square)
+          and witness.sees_prop(@scene.park, result.scene.props[@scene.props.size]))
+    }
+  }
+
+  // Her opinion of an older prop changes only from belief to doubt, when she sees somebody in it.
+  claim if succeeds {
+    every index, witness in @scene.spectators {
+      every id, prop in @scene.props {
+        result.scene.spectators[index].opinions[id]
+          == if witness.believes(id)
+              and result.scene.spectators[index].catches(@scene.park, prop, result.scene.bodies()) {
+                Opinion.doubts
+              } else {
+                witness.opinions[id]
+              }
+      }
+    }
+  }
+
   if @outcome is not :playing { fail Refusal.act_is_over }
 
   var scene = copy @scene, repertoire = copy @repertoire
@@ -56,7 +95,15 @@ pub fn Game.after(self, action: Action) -> Game {
 
 // Says whether the next turn removes the mime's support if he stays where he is.
 pub fn Game.is_about_to_fall(self) -> Bool {
-  next = @after(:wait) catch _ { return false }
+  claim result == (@outcome is :playing and not @after(:wait).scene.is_mime_supported())
+
+  @would_fall(:wait)
+}
+
+pub fn Game.would_fall(self, action: Action) -> Bool {
+  claim result == (@after(action) returns later and not later.scene.is_mime_supported())
+
+  next = @after(action) catch _ { return false }
   next.outcome is :fell
 }
 

@@ -68,6 +68,8 @@ pub fn Park.ground_at(self, square: Square) -> Ground { @ground[square.y][square
 // Says whether no tree stands between two squares. A line that runs exactly between two other
 // squares is only blocked if both have trees, which makes sight the same in both directions.
 pub fn Park.has_clear_line(self, from: Square, to: Square) -> Bool {
+  claim never panics
+
   steps = max((to.x - from.x).abs(), (to.y - from.y).abs())
   for step in 1..steps {
     (left, right) = nearest(from.x, to.x, step, steps)
@@ -80,6 +82,10 @@ pub fn Park.has_clear_line(self, from: Square, to: Square) -> Bool {
 
 // Rounds the point that's `step / steps` of the way along, with a half going down and then up.
 fn nearest(from: Int, to: Int, step: Int, steps: Int) -> (Int, Int) {
+  require 0 <= from < columns and 0 <= to < columns and 0 < step < steps < columns
+
+  claim min(from, to) <= result.0 <= result.1 <= max(from, to)
+
   doubled = 2 * (from * (steps - step) + to * step)
   ((doubled + steps - 1) / (2 * steps), (doubled + steps) / (2 * steps))
 }

@@ -11,6 +11,7 @@ pub table Kind | key: Char | rule: Str {
 }
 
 pub data Prop { kind: Kind, squares: List<Square> }
+  where kind is :plank | :rope or squares.size == 1
 
 // Says whether somebody on the ground at this square would be inside the prop.
 pub fn Prop.fills(self, square: Square) -> Bool {

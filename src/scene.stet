@@ -1,5 +1,5 @@
 // Where everyone and everything is at one moment, and so what is solid.
-import ./audience { Spectator }
+import ./audience { Opinion, Spectator }
 import ./park { Park, Square }
 import ./props { Kind, Prop }
 import ./stroll { Stroll }
@@ -15,6 +15,7 @@ pub type Scene {
   pub readonly dog: Stroll?,
   pub readonly props: List<Prop> = [],
 }
+  claim every spectator in @spectators { spectator.opinions.size == @props.size }
 
 pub fn Scene.new(
   take park: Park,
@@ -29,6 +30,11 @@ pub fn Scene.new(
 // Solidity is never stored, so it can't be out of date.
 pub fn Scene.is_solid(self, id: Size) -> Bool {
   require id < @props.size
+
+  claim result == any spectator in @spectators {
+    spectator.opinions[id] is :believes
+      and any square in @props[id].squares { spectator.sees(@park, square) }
+  }
 
   @spectators.any(spectator => spectator.believes(id) and spectator.sees_prop(@park, @props[id]))
 }
@@ -50,6 +56,10 @@ pub fn Scene.prop_at(self, square: Square) -> Size? {
 }
 
 pub fn Scene.has_solid(self, kind: Kind, square: Square) -> Bool {
+  claim result == any id in 0..@props.size {
+    @props[id].kind == kind and @props[id].squares.has(square) and @is_solid(id)
+  }
+
   for id, prop in @props {
     if prop.kind == kind and prop.squares.has(square) and @is_solid(id) { return true }
   }
@@ -69,8 +79,20 @@ pub fn Scene.is_blocked(self, square: Square) -> Bool {
   @has_solid(:wall, square) or @has_solid(:stairs, square)
 }
 
+pub spec fn Scene.is_everyone_outside_solids(self) -> Bool {
+  every id in 0..@props.size {
+    if @is_solid(id) {
+      every body in @bodies() { not @props[id].fills(body) }
+    }
+  }
+}
+
 // Lists the square of everyone who is on the ground.
 pub fn Scene.bodies(self) -> List<Square> {
+  claim @mime.is_high or result.has(@mime.square)
+  claim if @dog is some(dog) { result.has(dog.square()) }
+  claim every spectator in @spectators { result.has(spectator.stroll.square()) }
+
   var squares = @spectators.map(spectator => spectator.stroll.square())
   if @dog is some(dog) { squares.push(dog.square()) }
   if not @mime.is_high { squares.push(@mime.square) }
@@ -95,11 +117,30 @@ pub fn Scene.add_prop(edit self, take prop: Prop) {
 
 // Everyone moves at once, so each is stopped by what was solid before anyone moved.
 pub fn Scene.stroll(edit self) {
+  claim @park == old @park and @props == old @props and @spectators.size == old @spectators.size
+  claim every index, spectator in @spectators {
+    spectator.opinions == (old @spectators)[index].opinions
+  }
+
   @dog = @dog.map(dog => @after_bound(@after_bound(dog)))
   @spectators = @spectators.map(spectator => @strolled(spectator))
 }
 
 pub fn Scene.look_around(edit self) {
+  claim @spectators.size == old @spectators.size and @bodies() == (old self).bodies()
+  claim @is_everyone_outside_solids()
+  claim every index, witness in old @spectators {
+    every id, prop in @props {
+      @spectators[index].opinions[id]
+        == if witness.believes(id)
+            and @spectators[index].catches(@park, prop, (old self).bodies()) {
+              Opinion.doubts
+            } else {
+              witness.opinions[id]
+            }
+    }
+  }
+
   bodies = @bodies()
   @spectators = @spectators.map(spectator => spectator.after_looking(@park, @props, bodies))
 }
