@@ -26,8 +26,8 @@ fn plank() -> Act {
   ada = Spectator(:ada, [(1, 4), (1, 2), (9, 2)])
   Act {
     title: "The Plank",
-    hint: "Your hat has blown onto the island. Wait until Ada's light falls on you, then "
-      + "press p and → to mime a plank. It's solid while she can see it.",
+    hint: "Stand at the pond's edge, and wait (space) until Ada's light reaches the water. "
+      + "Then press p and → to mime a plank. It's solid while she can see it.",
     par: 14,
     start: Game(Scene(Park(map), [ada]), [:plank]),
   }

@@ -41,6 +41,7 @@ pub fn App.begin_act(edit self, offset: Int) {
 }
 
 pub fn App.choose(edit self, kind: Kind) {
+  if @game.outcome is not :playing { return }
   @prompt = if @game.repertoire.has(kind) { :aiming(kind) } else { :refused(:none_left(kind)) }
 }
 

@@ -134,3 +134,7 @@ test "no keys make the mime fall, apart from Enter after a warning" (
     if was_playing and app.game.outcome is :fell { expect was_warned and event is :key(:enter, _) }
   }
 }
+
+test "no prop can be chosen once the act is over" {
+  expect screen_after("ll\rp") == screen_after("ll\r")
+}
