@@ -1,6 +1,4 @@
 // Types into the built program, PROGRAM, on a terminal of its own, and checks what it draws.
-//
-// Keep this to starting, a key or two and quitting. Test whole screens with a ui.Session.
 import exec
 import net
 import settings
@@ -30,8 +28,22 @@ fn main() {
   terminal = Exec.stream(child, :input) else panic("it has no terminal")
   var screen = tui.Pane.new(80, 24, 0)
   wait_for(terminal, edit screen, "The Plank")
-  terminal.add("kkkh".bytes)
-  wait_for(terminal, edit screen, "a tree in the way")
+
+  // Dawdle on the plank until the warning comes, fall in, and take it back.
+  terminal.add("       lpll   ".bytes)
+  wait_for(terminal, edit screen, "WARNING")
+  terminal.add(" \r".bytes)
+  wait_for(terminal, edit screen, "Splash!")
+  terminal.add("uuullll".bytes)
+  wait_for(terminal, edit screen, "You reached your hat")
+
+  // A long stay in the busiest act, where every turn is kept for undo.
+  terminal.add("bb".bytes)
+  for round in 1..=50 {
+    terminal.add(" ".repeat(100).bytes)
+    wait_for(terminal, edit screen, "turn {round * 100},")
+  }
+
   terminal.add("q".bytes)
 
   // Read to the end, since it can't end while the terminal's buffer is full.
