@@ -14,3 +14,25 @@
 4. Nobody is ever inside a solid prop, and the mime never stands on nothing.
 5. I never fall without a warning, and a warning is never a false alarm.
 6. Every hat can be reached.
+
+## Other rules
+- In a turn the mime acts, then everyone else moves at once, and then the spectators look. Reaching
+  the hat wins before anyone else moves. A refused move takes no turn.
+- Spectators see all around: Ben 3 squares, Ada 4 and Cleo 6. Only trees block sight.
+- Each act gives a fixed set of props. One that nobody saw made is used up, and never solid.
+- A plank covers up to three squares of water. A wall or stairs take one square of grass, with
+  nobody and no hat on it. All three are mimed from ground level.
+- A rope is mimed from up high, and runs straight to the next terrace, over anything but a tree.
+  People and the dog pass under it.
+- A prop can't share a square with another that somebody still believes in. One that nobody believes
+  in is no longer drawn.
+- Only walls and stairs can have somebody inside them, so planks and ropes are never doubted.
+- Solid stairs are the only way up or down, from any side. Stepping off a terrace or rope is a fall.
+- Spectators go back and forth on fixed paths. They take a turn to turn round at a path's end, at a
+  solid wall or stairs, and at water, unless they believe in a plank there. They wait while the mime
+  is in their way, and pass each other and the dog freely.
+- The dog runs two squares a turn on its own path, and never uses a plank.
+- An act is lost by a fall, or if the dog reaches the mime or the hat. Only a fall is warned of.
+- The warning banner is about staying put. Any move that ends in a fall waits for Enter.
+- Undo goes back as far as the start of the act. A win earns ☆, or ★ in par, until the player quits.
+- In a window under 80 by 24, no turns are played.
