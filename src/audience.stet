@@ -30,6 +30,8 @@ pub fn Spectator.sees(self, park: Park, square: Square) -> Bool {
 
 // Any part of it will do.
 pub fn Spectator.sees_prop(self, park: Park, prop: Prop) -> Bool {
+  claim result == any square in prop.squares { @sees(park, square) }
+
   prop.squares.any(square => @sees(park, square))
 }
 
@@ -52,6 +54,11 @@ pub fn Spectator.after_performance(self, park: Park, mime: Square, prop: Prop) -
 
 // Says whether she can see one of these bodies inside the prop.
 pub fn Spectator.catches(self, park: Park, prop: Prop, bodies: [Square]) -> Bool {
+  claim result
+    == (prop.kind is :wall | :stairs
+      and bodies.has(prop.squares[0])
+      and @sees(park, prop.squares[0]))
+
   bodies.any(body => prop.fills(body) and @sees(park, body))
 }
 

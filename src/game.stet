@@ -33,7 +33,7 @@ pub type Game {
   // Nobody is ever inside a solid wall or solid stairs.
   claim @scene.is_everyone_outside_solids()
   // The mime has fallen exactly when there's nothing real or solid under him.
-  claim (@outcome is :fell) == not @scene.is_mime_supported()
+  claim (@outcome is :fell) == not @scene.would_bear(@scene.mime)
 
 pub fn Game.new(take scene: Scene, take repertoire: List<Kind>) -> Game {
   require scene.props.is_empty() and scene.is_mime_supported()
@@ -46,7 +46,8 @@ pub fn Game.new(take scene: Scene, take repertoire: List<Kind>) -> Game {
 pub fn Game.after(self, action: Action) -> Game {
   claim if action is :wait { succeeds == (@outcome is :playing) }
   claim if succeeds {
-    result.scene.spectators.size == @scene.spectators.size
+    result.scene.park == @scene.park
+      and result.scene.spectators.size == @scene.spectators.size
       and result.scene.props.size
         == @scene.props.size + if action is :perform(_, _) { 1 } else { 0 }
       and result.scene.props[..@scene.props.size] == @scene.props
@@ -66,8 +67,8 @@ pub fn Game.after(self, action: Action) -> Game {
     every index, witness in @scene.spectators {
       every id, prop in @scene.props {
         result.scene.spectators[index].opinions[id]
-          == if witness.believes(id)
-              and result.scene.spectators[index].catches(@scene.park, prop, result.scene.bodies()) {
+          == if witness.opinions[id] is :believes
+              and result.scene.is_exposed_to(result.scene.spectators[index], prop) {
                 Opinion.doubts
               } else {
                 witness.opinions[id]

@@ -15,6 +15,12 @@ pub data Prop { kind: Kind, squares: List<Square> }
 
 // Says whether somebody on the ground at this square would be inside the prop.
 pub fn Prop.fills(self, square: Square) -> Bool {
+  // People walk on a plank and under a rope, so only walls and stairs have an inside.
+  claim result == match @kind {
+    :wall | :stairs => @squares[0] == square
+    :plank | :rope => false
+  }
+
   @kind is :wall | :stairs and @squares.has(square)
 }
 

@@ -81,17 +81,29 @@ pub fn Scene.is_blocked(self, square: Square) -> Bool {
 
 pub spec fn Scene.is_everyone_outside_solids(self) -> Bool {
   every id in 0..@props.size {
-    if @is_solid(id) {
-      every body in @bodies() { not @props[id].fills(body) }
-    }
+    if @is_solid(id) { not @has_somebody_inside(@props[id]) }
   }
+}
+
+pub spec fn Scene.has_somebody_inside(self, prop: Prop) -> Bool {
+  prop.kind is :wall | :stairs and @has_body_at(prop.squares[0])
+}
+
+// A mime who is up high is above whatever is on his square.
+pub spec fn Scene.has_body_at(self, square: Square) -> Bool {
+  (@mime.square == square and not @mime.is_high)
+    or (@dog is some(dog) and dog.square() == square)
+    or any spectator in @spectators { spectator.stroll.square() == square }
+}
+
+// Says whether she can see somebody inside the prop.
+pub spec fn Scene.is_exposed_to(self, spectator: Spectator, prop: Prop) -> Bool {
+  @has_somebody_inside(prop) and spectator.sees(@park, prop.squares[0])
 }
 
 // Lists the square of everyone who is on the ground.
 pub fn Scene.bodies(self) -> List<Square> {
-  claim @mime.is_high or result.has(@mime.square)
-  claim if @dog is some(dog) { result.has(dog.square()) }
-  claim every spectator in @spectators { result.has(spectator.stroll.square()) }
+  claim every square: Square { result.has(square) == @has_body_at(square) }
 
   var squares = @spectators.map(spectator => spectator.stroll.square())
   if @dog is some(dog) { squares.push(dog.square()) }
@@ -103,7 +115,27 @@ pub fn Scene.has_high_footing(self, square: Square) -> Bool {
   @park.ground_at(square) is :terrace or @has_solid(:stairs, square) or @has_solid(:rope, square)
 }
 
+// On the ground he needs grass or a solid plank. Up high he needs a terrace, solid stairs or a
+// solid rope. A wall bears nobody.
+pub spec fn Scene.would_bear(self, mime: Mime) -> Bool {
+  is_on_real_ground = match @park.ground_at(mime.square) {
+    :grass => not mime.is_high
+    :terrace => mime.is_high
+    :water | :tree => false
+  }
+
+  is_on_real_ground or any id, prop in @props {
+    prop.squares.has(mime.square) and @is_solid(id) and match prop.kind {
+      :plank => not mime.is_high
+      :stairs | :rope => mime.is_high
+      :wall => false
+    }
+  }
+}
+
 pub fn Scene.is_mime_supported(self) -> Bool {
+  claim result == @would_bear(@mime)
+
   if @mime.is_high { return @has_high_footing(@mime.square) }
   @park.ground_at(@mime.square) is :grass or @has_solid(:plank, @mime.square)
 }
@@ -132,12 +164,11 @@ pub fn Scene.look_around(edit self) {
   claim every index, witness in old @spectators {
     every id, prop in @props {
       @spectators[index].opinions[id]
-        == if witness.believes(id)
-            and @spectators[index].catches(@park, prop, (old self).bodies()) {
-              Opinion.doubts
-            } else {
-              witness.opinions[id]
-            }
+        == if witness.opinions[id] is :believes and @is_exposed_to(@spectators[index], prop) {
+          Opinion.doubts
+        } else {
+          witness.opinions[id]
+        }
     }
   }
 
