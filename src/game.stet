@@ -45,6 +45,18 @@ pub fn Game.new(take scene: Scene, take repertoire: List<Kind>) -> Game {
 // and then the spectators take in what they see.
 pub fn Game.after(self, action: Action) -> Game {
   claim if action is :wait { succeeds == (@outcome is :playing) }
+  claim if action is :walk(direction) {
+    succeeds == (@outcome is :playing and landing(@scene, direction) is not none)
+  }
+
+  claim if succeeds {
+    if action is :walk(direction) {
+      landing(@scene, direction) == some(result.scene.mime)
+    } else {
+      result.scene.mime == @scene.mime
+    }
+  }
+
   claim if succeeds {
     result.scene.park == @scene.park
       and result.scene.spectators.size == @scene.spectators.size
@@ -108,7 +120,25 @@ pub fn Game.would_fall(self, action: Action) -> Bool {
   next.outcome is :fell
 }
 
+// Where a step takes the mime, which may be into thin air, or none if he can't take it.
+pub spec fn landing(scene: Scene, direction: Direction) -> Mime? {
+  square = try scene.mime.square.neighbor(direction)
+  ground = scene.park.ground_at(square)
+  (high, low) = (Mime { square, is_high: true }, Mime { square })
+  if ground is :tree or scene.has_solid(:wall, square) { return none }
+  if scene.has_solid(:stairs, square) { return high }
+  if scene.mime.is_high {
+    is_on_stairs = scene.has_solid(:stairs, scene.mime.square)
+    if not is_on_stairs or ground is :terrace or scene.has_solid(:rope, square) { return high }
+  }
+
+  if ground is :terrace or scene.has_body_at(square) { none } else { low }
+}
+
 fn Game.destination(self, direction: Direction) -> Mime {
+  claim succeeds == (landing(@scene, direction) is not none)
+  claim if succeeds { landing(@scene, direction) == some(result) }
+
   square = @scene.mime.square.neighbor(direction) else fail Refusal.edge
   ground = @scene.park.ground_at(square)
   if ground is :tree { fail Refusal.tree }

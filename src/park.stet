@@ -18,6 +18,13 @@ pub data Square { x: Column, y: Row }
 
 // Returns none at the edge of the park.
 pub fn Square.neighbor(self, direction: Direction) -> Square? {
+  claim match direction {
+    :up => result == if @y == 0 { none } else { some(Square { ..self, y: @y - 1 }) }
+    :down => result == if @y == rows - 1 { none } else { some(Square { ..self, y: @y + 1 }) }
+    :left => result == if @x == 0 { none } else { some(Square { ..self, x: @x - 1 }) }
+    :right => result == if @x == columns - 1 { none } else { some(Square { ..self, x: @x + 1 }) }
+  }
+
   Square { x: try Column.of(@x + direction.dx), y: try Row.of(@y + direction.dy) }
 }
 
