@@ -32,6 +32,8 @@ pub type Game {
 }
   // Nobody is ever inside a solid wall or solid stairs.
   claim @scene.is_everyone_outside_solids()
+  // No prop is ever on top of one that somebody still believes in.
+  claim @scene.are_props_apart()
   // The mime has fallen exactly when there's nothing real or solid under him.
   claim (@outcome is :fell) == not @scene.would_bear(@scene.mime)
 
@@ -49,6 +51,21 @@ pub fn Game.after(self, action: Action) -> Game {
     succeeds == (@outcome is :playing and landing(@scene, direction) is not none)
   }
 
+  claim if action is :perform(kind, direction) {
+    succeeds
+      == (@outcome is :playing and @repertoire.has(kind) and @placement(kind, direction) returns _)
+  }
+
+  // Miming adds that one prop and uses it up, and nothing else changes the props.
+  claim if succeeds {
+    if action is :perform(kind, direction) {
+      result.scene.props == @scene.props + [@placement(kind, direction)]
+        and is_permutation(result.repertoire + [kind], @repertoire)
+    } else {
+      result.scene.props == @scene.props and result.repertoire == @repertoire
+    }
+  }
+
   claim if succeeds {
     if action is :walk(direction) {
       landing(@scene, direction) == some(result.scene.mime)
@@ -60,9 +77,7 @@ pub fn Game.after(self, action: Action) -> Game {
   claim if succeeds {
     result.scene.park == @scene.park
       and result.scene.spectators.size == @scene.spectators.size
-      and result.scene.props.size
-        == @scene.props.size + if action is :perform(_, _) { 1 } else { 0 }
-      and result.scene.props[..@scene.props.size] == @scene.props
+      and result.turns == @turns + 1
   }
 
   // A spectator knows of a new prop exactly when she saw both the mime and the place.
@@ -156,8 +171,26 @@ fn Game.is_high_after_step(self, square: Square) -> Bool {
   @scene.has_high_footing(square) or not @scene.has_solid(:stairs, @scene.mime.square)
 }
 
+// Says whether this is a prop that he can make from where he stands, if he has one left.
+pub spec fn can_mime(scene: Scene, prop: Prop, direction: Direction) -> Bool {
+  prop.fits(scene.park, scene.mime.square, direction)
+    and (every square in prop.squares { not scene.is_taken(square) })
+    and match prop.kind {
+      :rope => scene.mime.is_high
+      :plank => not scene.mime.is_high
+      :wall | :stairs => not scene.mime.is_high
+        and prop.squares[0] != scene.park.hat
+        and not scene.has_body_at(prop.squares[0])
+    }
+}
+
 // Returns the prop that he'd make by miming in that direction.
 pub fn Game.placement(self, kind: Kind, direction: Direction) -> Prop {
+  claim if succeeds { result.kind == kind and can_mime(@scene, result, direction) }
+  claim every prop: Prop {
+    if prop.kind == kind and can_mime(@scene, prop, direction) { succeeds and result == prop }
+  }
+
   if @scene.mime.is_high != (kind is :rope) { fail Refusal.wrong_height(kind) }
   prop = props.fit(@scene.park, kind, @scene.mime.square, direction) else fail Refusal.no_fit(kind)
   if prop.squares.any(square => @scene.prop_at(square) is not none) { fail Refusal.overlap }

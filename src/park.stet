@@ -18,14 +18,21 @@ pub data Square { x: Column, y: Row }
 
 // Returns none at the edge of the park.
 pub fn Square.neighbor(self, direction: Direction) -> Square? {
-  claim match direction {
-    :up => result == if @y == 0 { none } else { some(Square { ..self, y: @y - 1 }) }
-    :down => result == if @y == rows - 1 { none } else { some(Square { ..self, y: @y + 1 }) }
-    :left => result == if @x == 0 { none } else { some(Square { ..self, x: @x - 1 }) }
-    :right => result == if @x == columns - 1 { none } else { some(Square { ..self, x: @x + 1 }) }
-  }
+  claim result == @away(direction, 1)
 
   Square { x: try Column.of(@x + direction.dx), y: try Row.of(@y + direction.dy) }
+}
+
+// The square that's `steps` away in a straight line, or none if that's outside the park.
+pub spec fn Square.away(self, direction: Direction, steps: Int) -> Square? {
+  (x, y) = match direction {
+    :up => (@x, @y - steps)
+    :down => (@x, @y + steps)
+    :left => (@x - steps, @y)
+    :right => (@x + steps, @y)
+  }
+
+  if 0 <= x < columns and 0 <= y < rows { Square { x, y } } else { none }
 }
 
 pub type Ground = grass | water | tree | terrace

@@ -24,8 +24,42 @@ pub fn Prop.fills(self, square: Square) -> Bool {
   @kind is :wall | :stairs and @squares.has(square)
 }
 
+// Says whether the prop has just the squares that it should, when it's mimed from there.
+pub spec fn Prop.fits(self, park: Park, from: Square, direction: Direction) -> Bool {
+  length = @squares.size
+  beyond = from.away(direction, length + 1)
+  length > 0 and is_line(@squares, from, direction) and @suits_ground(park) and match @kind {
+    :plank => length == 3 or (length < 3 and not is_made_of(park, beyond, :water))
+    :wall | :stairs => length == 1
+    :rope => is_made_of(park, beyond, :terrace)
+  }
+}
+
+pub spec fn Prop.suits_ground(self, park: Park) -> Bool {
+  every square in @squares {
+    match @kind {
+      :plank => park.ground_at(square) is :water
+      :wall | :stairs => park.ground_at(square) is :grass
+      :rope => park.ground_at(square) is :grass | :water
+    }
+  }
+}
+
+spec fn is_line(squares: [Square], from: Square, direction: Direction) -> Bool {
+  every index, square in squares { from.away(direction, index + 1) == some(square) }
+}
+
+spec fn is_made_of(park: Park, place: Square?, ground: Ground) -> Bool {
+  place is some(square) and park.ground_at(square) == ground
+}
+
 // Returns the prop that a mime at `from` would make, or none if it doesn't fit the ground there.
 pub fn fit(park: Park, kind: Kind, from: Square, direction: Direction) -> Prop? {
+  claim if result is some(prop) { prop.kind == kind and prop.fits(park, from, direction) }
+  claim every prop: Prop {
+    if prop.kind == kind and prop.fits(park, from, direction) { result == some(prop) }
+  }
+
   squares = match kind {
     :plank => run_of(park, from, direction, ground => ground is :water).first_items(plank_length)
     :wall | :stairs => run_of(park, from, direction, ground => ground is :grass).first_items(1)
@@ -54,8 +88,14 @@ fn run_of(
   direction: Direction,
   is_wanted: fn(Ground) -> Bool,
 ) -> List<Square> {
+  claim is_line(result, from, direction)
+  claim every square in result { is_wanted(park.ground_at(square)) }
+  claim if from.away(direction, result.size + 1) is some(end) { not is_wanted(park.ground_at(end)) }
+
   var squares = List<Square>(), last = from
   while last.neighbor(direction) is some(next) and is_wanted(park.ground_at(next)) {
+    invariant from.away(direction, squares.size) == some(last)
+
     squares.push(next)
     last = next
   }

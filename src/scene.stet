@@ -46,8 +46,27 @@ pub fn Scene.has_believer(self, id: Size) -> Bool {
   @spectators.any(spectator => spectator.believes(id))
 }
 
+pub spec fn Scene.is_taken(self, square: Square) -> Bool {
+  any id, prop in @props {
+    prop.squares.has(square)
+      and any spectator in @spectators { spectator.opinions[id] is :believes }
+  }
+}
+
+pub spec fn Scene.are_props_apart(self) -> Bool {
+  every later in 0..@props.size {
+    every earlier in 0..later {
+      if @has_believer(earlier) {
+        every square in @props[later].squares { not @props[earlier].squares.has(square) }
+      }
+    }
+  }
+}
+
 // Finds the prop on a square, solid or not, that somebody still believes in.
 pub fn Scene.prop_at(self, square: Square) -> Size? {
+  claim (result is not none) == @is_taken(square)
+
   for id, prop in @props {
     if prop.squares.has(square) and @has_believer(id) { return id }
   }
