@@ -21,6 +21,8 @@ pub fn Spectator.new(person: Person, corners: [(Int, Int)], head_start: Size = 0
 
 // A spectator looks all around, as far as her sight goes, but not through trees.
 pub fn Spectator.sees(self, park: Park, square: Square) -> Bool {
+  claim if square == @stroll.square() { result }
+
   eye = @stroll.square()
   (dx, dy) = (square.x - eye.x, square.y - eye.y)
 

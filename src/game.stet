@@ -77,6 +77,9 @@ pub fn Game.after(self, action: Action) -> Game {
   claim if succeeds {
     result.scene.park == @scene.park
       and result.scene.spectators.size == @scene.spectators.size
+      and (every index, witness in @scene.spectators {
+        result.scene.spectators[index].person == witness.person
+      })
       and result.turns == @turns + 1
   }
 
@@ -104,21 +107,65 @@ pub fn Game.after(self, action: Action) -> Game {
     }
   }
 
-  if @outcome is not :playing { fail Refusal.act_is_over }
-
-  var scene = copy @scene, repertoire = copy @repertoire
-  match action {
-    :wait => {}
-    :walk(direction) => scene.move_mime(@destination(direction))
-    :perform(kind, direction) => {
-      repertoire.remove(repertoire.find(kind) else fail Refusal.none_left(kind))
-      scene.add_prop(@placement(kind, direction))
+  // Everyone else moves after the mime, unless what he did has ended the act.
+  claim if succeeds {
+    middle = @mid_turn(action)
+    if judge(middle) is :playing {
+      result.scene.has_strolled_from(middle)
+    } else {
+      result.scene.has_same_strolls(middle)
     }
   }
 
+  claim if succeeds { result.outcome == judge(result.scene) }
+
+  if @outcome is not :playing { fail Refusal.act_is_over }
+
+  var repertoire = copy @repertoire
+  if action is :perform(kind, _) {
+    repertoire.remove(repertoire.find(kind) else fail Refusal.none_left(kind))
+  }
+
+  var scene = @mid_turn(action)
   if judge(scene) is :playing { scene.stroll() }
   scene.look_around()
   Game { outcome: judge(scene), scene, repertoire, turns: @turns + 1 }
+}
+
+// Returns the scene when the mime has acted, and nobody else has yet.
+pub fn Game.mid_turn(self, action: Action) -> Scene {
+  claim if succeeds {
+    result.park == @scene.park and result.has_same_strolls(@scene)
+  }
+
+  claim if succeeds and action is not :perform(_, _) {
+    result.props == @scene.props and result.spectators == @scene.spectators
+  }
+
+  claim if succeeds and action is :perform(kind, direction) {
+    prop = @placement(kind, direction)
+    result.props == @scene.props + [prop]
+      and result.spectators == @scene.spectators.map(
+        witness => witness.after_performance(@scene.park, @scene.mime.square, prop)
+      )
+  }
+
+  claim if succeeds {
+    if action is :walk(direction) {
+      landing(@scene, direction) == some(result.mime)
+    } else {
+      result.mime == @scene.mime
+    }
+  }
+
+  var scene = copy @scene
+  match action {
+    :wait => {}
+    :walk(direction) => scene.move_mime(@destination(direction))
+    :perform(kind, direction) => scene.add_prop(@placement(kind, direction))
+  }
+
+  scene
 }
 
 // Says whether the next turn removes the mime's support if he stays where he is.
@@ -200,6 +247,21 @@ pub fn Game.placement(self, kind: Kind, direction: Direction) -> Prop {
 }
 
 fn judge(scene: Scene) -> Outcome {
+  spec dog = scene.dog.map(stroll => stroll.route[stroll.at])
+  spec is_up = scene.would_bear(scene.mime)
+  spec is_caught = dog == some(scene.mime.square) and not scene.mime.is_high
+  spec is_robbed = dog == some(scene.park.hat)
+  claim (result is :fell) == not is_up
+  claim (result is :bowled_over) == (is_up and is_caught)
+  claim (result is :hat_stolen) == (is_up and is_robbed and not is_caught)
+
+  // He has to be on the hat's own level, and not on a rope above it.
+  claim (result is :won)
+    == (is_up
+      and not is_robbed
+      and scene.mime.square == scene.park.hat
+      and scene.mime.is_high == (scene.park.ground_at(scene.park.hat) is :terrace))
+
   if not scene.is_mime_supported() { return :fell }
   if not scene.mime.is_high and scene.has_dog_at(scene.mime.square) { return :bowled_over }
   if scene.has_dog_at(scene.park.hat) { return :hat_stolen }

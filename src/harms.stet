@@ -2,6 +2,7 @@
 // would share their mistakes. These don't, and are proved from them for every game.
 import ./game { Action, Game }
 import ./park { Direction }
+import ./scene { Mime }
 
 // Over water or in the air, he falls unless a believer is watching something under him.
 pub proof fn nobody_floats(current: Game) {
@@ -50,5 +51,80 @@ pub proof fn open_grass_is_never_refused(current: Game, direction: Direction) {
       and not now.has_body_at(square)
       and not now.has_solid(:wall, square) {
     not (current.after(:walk(direction)) fails _)
+  }
+}
+
+// Spectators can't fall, so one who has something under her has to keep it.
+pub proof fn no_spectator_walks_on_water(current: Game, action: Action, index: Size) {
+  require index < current.scene.spectators.size
+  require current.scene.bears_spectator(index, current.scene.spectators[index].stroll.square())
+
+  claim if current.after(action) returns next {
+    square = next.scene.spectators[index].stroll.square()
+    next.scene.bears_spectator(index, square)
+      and (next.scene.park.ground_at(square) is :grass or next.scene.has_solid(:plank, square))
+  }
+
+  if current.after(action) returns next {
+    middle = current.mid_turn(action)
+    walker = next.scene.spectators[index]
+    square = walker.stroll.square()
+    prove every id, prop in current.scene.props {
+      middle.props[id] == prop
+        and middle.spectators[index].opinions[id] == current.scene.spectators[index].opinions[id]
+    }
+
+    prove middle.bears_spectator(index, current.scene.spectators[index].stroll.square())
+    prove walker.stroll == middle.next_stroll(index)
+      or walker.stroll == current.scene.spectators[index].stroll
+    prove middle.bears_spectator(index, square)
+    prove next.scene.props == middle.props
+    prove every id, prop in middle.props {
+      if prop.kind is :plank and middle.spectators[index].opinions[id] is :believes {
+        walker.opinions[id] is :believes
+      }
+    }
+
+    prove next.scene.bears_spectator(index, square)
+    prove walker.sees(next.scene.park, square)
+    prove every id, prop in next.scene.props {
+      if prop.squares.has(square) and walker.opinions[id] is :believes { next.scene.is_solid(id) }
+    }
+  }
+}
+
+pub proof fn the_mime_and_a_spectator_never_collide(current: Game, action: Action, index: Size) {
+  require index < current.scene.spectators.size
+  require current.scene.mime != Mime { square: current.scene.spectators[index].stroll.square() }
+
+  claim if current.after(action) returns next {
+    next.scene.mime != Mime { square: next.scene.spectators[index].stroll.square() }
+  }
+}
+
+// Though it makes two bounds, it stays on its own side of a wall that was solid as the turn began.
+pub proof fn the_dog_never_jumps_a_wall(current: Game, action: Action, wall_at: Size) {
+  claim if current.scene.dog is some(dog)
+      and dog.route.get(wall_at) is some(square)
+      and current.scene.has_solid(:wall, square)
+      and current.after(action) returns next {
+    next.scene.dog is some(later) and (later.at - wall_at).sign() == (dog.at - wall_at).sign()
+  }
+
+  if current.scene.dog is some(dog)
+      and dog.route.get(wall_at) is some(square)
+      and current.scene.has_solid(:wall, square)
+      and current.after(action) returns _ {
+    middle = current.mid_turn(action)
+    prove every id, prop in current.scene.props {
+      if current.scene.is_solid(id) { middle.props[id] == prop and middle.is_solid(id) }
+    }
+
+    prove middle.has_solid(:wall, square)
+    prove dog.at != wall_at
+    once = middle.next_bound(dog)
+    prove once.route == dog.route and (once.at - wall_at).sign() == (dog.at - wall_at).sign()
+    twice = middle.next_bound(once)
+    prove (twice.at - wall_at).sign() == (dog.at - wall_at).sign()
   }
 }

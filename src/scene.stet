@@ -166,11 +166,67 @@ pub fn Scene.add_prop(edit self, take prop: Prop) {
   @props.push(prop)
 }
 
+// She waits for the mime, and turns round unless there's a clear way over grass, or over a plank
+// that she believes in.
+pub spec fn Scene.next_stroll(self, index: Int) -> Stroll {
+  require 0 <= index < @spectators.size
+
+  spectator = @spectators[index]
+  next = spectator.stroll.stepped() else return spectator.stroll.turned_round()
+  square = next.route[next.at]
+  if @mime.square == square and not @mime.is_high { return spectator.stroll }
+
+  if @is_clear(square) and @bears_spectator(index, square) {
+    next
+  } else {
+    spectator.stroll.turned_round()
+  }
+}
+
+pub spec fn Scene.bears_spectator(self, index: Int, square: Square) -> Bool {
+  require 0 <= index < @spectators.size
+
+  @park.ground_at(square) is :grass or any id, prop in @props {
+    prop.kind is :plank
+      and prop.squares.has(square)
+      and @spectators[index].opinions[id] is :believes
+  }
+}
+
+// The dog stays once it has the mime or the hat, and turns round unless there's clear grass ahead.
+pub spec fn Scene.next_bound(self, dog: Stroll) -> Stroll {
+  here = dog.route[dog.at]
+  if here == @park.hat or (here == @mime.square and not @mime.is_high) { return dog }
+
+  next = dog.stepped() else return dog.turned_round()
+  square = next.route[next.at]
+  if @is_clear(square) and @park.ground_at(square) is :grass { next } else { dog.turned_round() }
+}
+
+pub spec fn Scene.is_clear(self, square: Square) -> Bool {
+  not @has_solid(:wall, square) and not @has_solid(:stairs, square)
+}
+
+// Says whether everyone but the mime is where a turn's strolling takes them from `earlier`.
+pub spec fn Scene.has_strolled_from(self, earlier: Scene) -> Bool {
+  @dog == earlier.dog.map(dog => earlier.next_bound(earlier.next_bound(dog)))
+    and @spectators.size == earlier.spectators.size
+    and every index, spectator in @spectators { spectator.stroll == earlier.next_stroll(index) }
+}
+
+pub spec fn Scene.has_same_strolls(self, other: Scene) -> Bool {
+  @dog == other.dog
+    and @spectators.size == other.spectators.size
+    and every index, spectator in @spectators { spectator.stroll == other.spectators[index].stroll }
+}
+
 // Everyone moves at once, so each is stopped by what was solid before anyone moved.
 pub fn Scene.stroll(edit self) {
-  claim @park == old @park and @props == old @props and @spectators.size == old @spectators.size
+  claim @park == old @park and @props == old @props and @mime == old @mime
+  claim @has_strolled_from(old self)
   claim every index, spectator in @spectators {
-    spectator.opinions == (old @spectators)[index].opinions
+    spectator.person == (old @spectators)[index].person
+      and spectator.opinions == (old @spectators)[index].opinions
   }
 
   @dog = @dog.map(dog => @after_bound(@after_bound(dog)))
@@ -178,7 +234,7 @@ pub fn Scene.stroll(edit self) {
 }
 
 pub fn Scene.look_around(edit self) {
-  claim @spectators.size == old @spectators.size and @bodies() == (old self).bodies()
+  claim @has_same_strolls(old self) and @bodies() == (old self).bodies()
   claim @is_everyone_outside_solids()
   claim every index, witness in old @spectators {
     every id, prop in @props {

@@ -32,7 +32,24 @@ pub fn Stroll.new(corners: [(Int, Int)], head_start: Size = 0) -> Stroll {
 pub fn Stroll.square(self) -> Square { @route[@at] }
 
 // Returns none at the end of the route.
-pub fn Stroll.ahead(self) -> Square? { @route.get(@next_index()) }
+pub fn Stroll.ahead(self) -> Square? {
+  claim result == @stepped().map(next => next.route[next.at])
+
+  @route.get(@next_index())
+}
+
+// One square further along the route, or none if it has ended.
+pub spec fn Stroll.stepped(self) -> Stroll? {
+  if @is_returning {
+    if @at == 0 { none } else { Stroll { ..self, at: @at - 1 } }
+  } else {
+    if @at == @route.size - 1 { none } else { Stroll { ..self, at: @at + 1 } }
+  }
+}
+
+pub spec fn Stroll.turned_round(self) -> Stroll {
+  Stroll { ..self, is_returning: not @is_returning }
+}
 
 fn Stroll.next_index(self) -> Int {
   if @is_returning { @at - 1 } else { @at + 1 }
