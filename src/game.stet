@@ -83,12 +83,14 @@ pub fn Game.after(self, action: Action) -> Game {
       and result.turns == @turns + 1
   }
 
-  // A spectator knows of a new prop exactly when she saw both the mime and the place.
+  // A spectator believes in a new prop if she saw both the mime and the place, and is otherwise
+  // unaware of it. Nobody ends that turn in doubt of it.
   claim if succeeds and action is :perform(_, _) {
     every index, witness in @scene.spectators {
-      (result.scene.spectators[index].opinions[@scene.props.size] is not :unaware)
-        == (witness.sees(@scene.park, @scene.mime.square)
-          and witness.sees_prop(@scene.park, result.scene.props[@scene.props.size]))
+      saw_it = witness.sees(@scene.park, @scene.mime.square)
+        and witness.sees_prop(@scene.park, result.scene.props[@scene.props.size])
+      result.scene.spectators[index].opinions[@scene.props.size]
+        == if saw_it { Opinion.believes } else { Opinion.unaware }
     }
   }
 
@@ -127,7 +129,21 @@ pub fn Game.after(self, action: Action) -> Game {
   }
 
   var scene = @mid_turn(action)
+  spec middle = scene
+  spec newest = @scene.props.size
   if judge(scene) is :playing { scene.stroll() }
+
+  // A new prop starts out empty. If anyone believes in it, it's solid, so nobody has walked in.
+  prove if action is :perform(_, _) and middle.has_believer(newest) {
+    not scene.has_somebody_inside(middle.props[newest])
+  } by {
+    prove not middle.has_somebody_inside(middle.props[newest])
+    prove middle.is_solid(newest)
+    prove if middle.props[newest].kind is :wall | :stairs {
+      not middle.is_clear(middle.props[newest].squares[0])
+    }
+  }
+
   scene.look_around()
   Game { outcome: judge(scene), scene, repertoire, turns: @turns + 1 }
 }

@@ -224,6 +224,12 @@ pub spec fn Scene.has_same_strolls(self, other: Scene) -> Bool {
 pub fn Scene.stroll(edit self) {
   claim @park == old @park and @props == old @props and @mime == old @mime
   claim @has_strolled_from(old self)
+
+  // Nobody walks into what's solid.
+  claim every square: Square {
+    if not (old self).is_clear(square) and @has_body_at(square) { (old self).has_body_at(square) }
+  }
+
   claim every index, spectator in @spectators {
     spectator.person == (old @spectators)[index].person
       and spectator.opinions == (old @spectators)[index].opinions
