@@ -6,7 +6,7 @@ import ./scene { Scene }
 import ./stroll { Stroll }
 
 // `par` is the fewest turns in which the hat can be reached.
-pub data Act { title: Text, hint: Text, par: Size, start: Game }
+pub data Act { title: Text, hint: Text, par: Size, start: Game } where start.outcome is :playing
 
 pub fn all() -> List<Act> {
   [plank(), wall(), stairs(), escort(), tightrope(), box(), relay(), spell()]

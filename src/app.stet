@@ -20,6 +20,21 @@ pub type App {
   // The fewest turns in which each act has been won so far, by its index.
   pub readonly best: Map<Size, Size> = Map(),
 } where act_index < acts.size
+  // "You would fall!" is never a false alarm.
+  claim if @prompt is :held_back(action) {
+    @game.after(action) returns next and next.outcome is :fell
+  }
+  // Undo goes back to the start of this act, through turns at which he could still play on.
+  claim if @past.is_empty() {
+    @game == @acts[@act_index].start
+  } else {
+    @past[0].value == @acts[@act_index].start
+  }
+  claim every earlier in @past { earlier.outcome is :playing }
+  // Only `confirm` can make him fall.
+  claim every pub method except [confirm] {
+    if @game.outcome is :fell { @game == old @game }
+  }
 
 pub fn App.new(take program: List<Act>) -> App {
   require not program.is_empty()
@@ -34,6 +49,9 @@ pub fn App.previous(self) -> read Frozen<Game>? { @past.last() }
 
 // Begins the act that's `offset` places on, going round at the ends. With 0 it starts again.
 pub fn App.begin_act(edit self, offset: Int) {
+  claim @acts == old @acts and @act_index == (old @act_index + offset).floor_mod(@acts.size)
+  claim @game == @acts[@act_index].start and @past.is_empty() and @prompt is :ready
+
   @act_index = (@act_index + offset).floor_mod(@acts.size)
   @game = @acts[@act_index].start
   @past.clear()
@@ -41,15 +59,54 @@ pub fn App.begin_act(edit self, offset: Int) {
 }
 
 pub fn App.choose(edit self, kind: Kind) {
+  claim @is_just_reprompted(old self)
+
   if @game.outcome is not :playing { return }
   @prompt = if @game.repertoire.has(kind) { :aiming(kind) } else { :refused(:none_left(kind)) }
 }
 
-pub fn App.open_rules(edit self) { @prompt = :reading_rules }
+pub fn App.open_rules(edit self) {
+  claim @is_just_reprompted(old self)
 
-pub fn App.cancel(edit self) { @prompt = :ready }
+  @prompt = :reading_rules
+}
+
+pub fn App.cancel(edit self) {
+  claim @is_just_reprompted(old self)
+
+  @prompt = :ready
+}
+
+// No time has passed, and no move is left waiting for Enter.
+spec fn App.is_just_reprompted(self, before: App) -> Bool {
+  @game == before.game and @past == before.past and @prompt is not :held_back(_)
+}
+
+// The game has moved on by this action, and the one that it replaced is next in line for undo.
+spec fn App.has_played(self, before: App, action: Action) -> Bool {
+  before.game.after(action) returns next
+    and @game == next
+    and @past == before.past + [Frozen.of(before.game)]
+    and @prompt is :ready
+}
+
+// A move is played, unless it's refused or it's held back because it would end in a fall.
+spec fn App.has_answered(self, before: App, action: Action) -> Bool {
+  if before.game.after(action) returns next {
+    if next.outcome is not :fell { return @has_played(before, action) }
+    @game == before.game and @past == before.past and @prompt == :held_back(action)
+  } else {
+    @is_just_reprompted(before) and @prompt is :refused(_)
+  }
+}
 
 pub fn App.point(edit self, direction: Direction) {
+  claim if old @prompt is :aiming(kind) {
+    @has_answered(old self, :perform(kind, direction))
+  } else {
+    @has_answered(old self, :walk(direction))
+  }
+
   @request(if @prompt is :aiming(kind) { :perform(kind, direction) } else { :walk(direction) })
 }
 
@@ -60,6 +117,7 @@ pub fn App.request(edit self, action: Action) {
   claim (@prompt is :held_back(_)) == (old @game).would_fall(action)
   claim if @prompt is :held_back(held) { held == action and @game == old @game }
   claim if (old @game).after(action) returns next and next.outcome is not :fell { @game == next }
+  claim @has_answered(old self, action)
 
   next = @game.after(action) catch refusal {
     @prompt = :refused(refusal)
@@ -71,13 +129,19 @@ pub fn App.request(edit self, action: Action) {
 
 // Plays the turn that the player was warned about.
 pub fn App.confirm(edit self) {
-  claim if old @prompt is not :held_back(_) { @game == old @game }
+  claim if old @prompt is :held_back(action) {
+    @has_played(old self, action) and @game.outcome is :fell
+  } else {
+    identical(self, old self)
+  }
 
   :held_back(action) = @prompt else return
   @advance(@game.after(action) catch _ { panic("an action that was held back is still allowed") })
 }
 
 fn App.advance(edit self, take next: Game) {
+  proved require @game.outcome is :playing
+
   if next.outcome is :won {
     @best[@act_index] = min(next.turns, @best.get(@act_index) else next.turns)
   }
@@ -87,6 +151,13 @@ fn App.advance(edit self, take next: Game) {
 }
 
 pub fn App.undo(edit self) {
+  claim @prompt is :ready
+  claim if (old @past).is_empty() {
+    @is_just_reprompted(old self)
+  } else {
+    @past + [Frozen.of(@game)] == old @past
+  }
+
   if @past.pop() is some(earlier) { @game = earlier.into_owned() }
   @prompt = :ready
 }

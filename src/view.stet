@@ -16,6 +16,9 @@ const alarm = Style { color: :red, bold: true, reverse: true }
 
 // This runs again after every key, so it changes the state only inside a handler.
 pub fn show(edit app: App) {
+  // Only Enter goes through with a fall.
+  claim before App.confirm { ui.is_pressed(key: :enter) returned true }
+
   if ui.is_pressed(:char('q')) { ui.quit() }
   ui.with_size((columns, rows) => {
     // No turn is played on a screen where its warning might not fit.
