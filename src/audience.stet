@@ -21,6 +21,19 @@ pub fn Spectator.new(person: Person, corners: [(Int, Int)], head_start: Size = 0
 
 // A spectator looks all around, as far as her sight goes, but not through trees.
 pub fn Spectator.sees(self, park: Park, square: Square) -> Bool {
+  spec seat = @stroll.route[@stroll.at]
+  spec across = square.x - seat.x
+  spec down = square.y - seat.y
+  spec reach = match @person {
+    :ben => 3
+    :ada => 4
+    :cleo => 6
+  }
+
+  // It has to be less than half a square beyond her reach.
+  claim result
+    == (4 * (across * across + down * down) < (2 * reach + 1) * (2 * reach + 1)
+      and not park.is_hidden(seat, square))
   claim if square == @stroll.square() { result }
 
   eye = @stroll.square()

@@ -79,15 +79,49 @@ pub fn Park.new(map: Str) -> Park {
 
 pub fn Park.ground_at(self, square: Square) -> Ground { @ground[square.y][square.x] }
 
+// The line between two squares' centers crosses each row or column in between, along its longer
+// side. It's blocked if at some crossing there's nothing but trees within half a square.
+pub spec fn Park.is_hidden(self, from: Square, to: Square) -> Bool {
+  steps = max((to.x - from.x).abs(), (to.y - from.y).abs())
+  any step in 1..steps { @is_screened(from, to, step, steps) }
+}
+
+spec fn Park.is_screened(self, from: Square, to: Square, step: Int, steps: Int) -> Bool {
+  every square: Square {
+    if is_near(square.x, from.x, to.x, step, steps)
+        and is_near(square.y, from.y, to.y, step, steps) {
+      @ground_at(square) is :tree
+    }
+  }
+}
+
+// Says whether `place` is within a half of the point that's `step / steps` of the way along.
+spec fn is_near(place: Int, from: Int, to: Int, step: Int, steps: Int) -> Bool {
+  2 * (place * steps - (from * steps + (to - from) * step)).abs() <= steps
+}
+
 // Says whether no tree stands between two squares. A line that runs exactly between two other
 // squares is only blocked if both have trees, which makes sight the same in both directions.
 pub fn Park.has_clear_line(self, from: Square, to: Square) -> Bool {
   claim never panics
+  claim result == not @is_hidden(from, to)
 
   steps = max((to.x - from.x).abs(), (to.y - from.y).abs())
   for step in 1..steps {
     (left, right) = nearest(from.x, to.x, step, steps)
     (top, bottom) = nearest(from.y, to.y, step, steps)
+
+    // These two are the squares nearest to the crossing.
+    spec first = Square { x: left, y: top }
+    spec second = Square { x: right, y: bottom }
+    prove @is_screened(from, to, step, steps)
+        == (@ground_at(first) is :tree and @ground_at(second) is :tree) by {
+      prove is_near(first.x, from.x, to.x, step, steps)
+        and is_near(first.y, from.y, to.y, step, steps)
+      prove is_near(second.x, from.x, to.x, step, steps)
+        and is_near(second.y, from.y, to.y, step, steps)
+    }
+
     if @ground[top][left] is :tree and @ground[bottom][right] is :tree { return false }
   }
 
@@ -99,6 +133,11 @@ fn nearest(from: Int, to: Int, step: Int, steps: Int) -> (Int, Int) {
   require 0 <= from < columns and 0 <= to < columns and 0 < step < steps < columns
 
   claim min(from, to) <= result.0 <= result.1 <= max(from, to)
+  claim every place in 0..columns {
+    is_near(place, from, to, step, steps) == (place == result.0 or place == result.1)
+  }
+
+  claim if (to - from).abs() == steps { result.0 == result.1 }
 
   doubled = 2 * (from * (steps - step) + to * step)
   ((doubled + steps - 1) / (2 * steps), (doubled + steps) / (2 * steps))
