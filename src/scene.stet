@@ -43,6 +43,8 @@ pub fn Scene.is_solid(self, id: Size) -> Bool {
 pub fn Scene.has_believer(self, id: Size) -> Bool {
   require id < @props.size
 
+  claim result == any spectator in @spectators { spectator.opinions[id] is :believes }
+
   @spectators.any(spectator => spectator.believes(id))
 }
 
