@@ -1,12 +1,12 @@
 // Plays at random in a crowded park, and checks each turn against the rules in NOTES.md. The checks
-// only read the game's fields, and have their own idea of sight and solidity.
+// only read the game's fields, and have their own idea of sight, solidity and strolling.
 import random
 import ./audience { Opinion, Person, Spectator }
-import ./game { Action, Game }
+import ./game { Action, Game, Outcome }
 import ./helpers { game_with }
 import ./park { Direction, Square }
-import ./props { Kind }
-import ./scene { Scene }
+import ./props { Kind, Prop }
+import ./scene { Mime, Scene }
 import ./stroll { Stroll }
 
 fn crowded_park() -> Game {
@@ -62,12 +62,15 @@ fn is_occupied(now: Scene, square: Square) -> Bool {
     or now.spectators.any(who => who.stroll.route[who.stroll.at] == square)
 }
 
+fn saw_it_made(before: Scene, who: Spectator, prop: Prop) -> Bool {
+  can_see(before, who, before.mime.square)
+    and prop.squares.any(square => can_see(before, who, square))
+}
+
 fn expected_opinion(before: Scene, now: Scene, index: Size, id: Size) -> Opinion {
   (was, prop) = (before.spectators[index], now.props[id])
   if id == before.props.size {
-    saw_it = can_see(before, was, before.mime.square)
-      and prop.squares.any(square => can_see(before, was, square))
-    return if saw_it { :believes } else { :unaware }
+    return if saw_it_made(before, was, prop) { :believes } else { :unaware }
   }
 
   is_exposed = prop.kind is :wall | :stairs
@@ -76,8 +79,114 @@ fn expected_opinion(before: Scene, now: Scene, index: Size, id: Size) -> Opinion
   if was.opinions[id] is :believes and is_exposed { :doubts } else { was.opinions[id] }
 }
 
+// A route there and back is a loop of twice its length, and a stroller's phase is a place on it.
+fn phase_of(walk: Stroll) -> Int {
+  if walk.is_returning { 2 * walk.route.size - 1 - walk.at } else { walk.at }
+}
+
+fn square_at(route: [Square], phase: Int) -> Square {
+  route[min(phase, 2 * route.size - 1 - phase)]
+}
+
+// Whoever can't go on jumps to the same square on the other half of the loop.
+fn next_phase(route: [Square], phase: Int, can_enter: fn(Square) -> Bool) -> Int {
+  next = (phase + 1) % (2 * route.size)
+  if can_enter(square_at(route, next)) { next } else { 2 * route.size - 1 - phase }
+}
+
+// What was solid before the turn, or has just been made in somebody's sight.
+fn barriers(before: Scene, now: Scene) -> List<Square> {
+  var squares = List<Square>()
+  for id, prop in now.props {
+    is_solid = if id < before.props.size {
+      is_held_up(before, id)
+    } else {
+      before.spectators.any(who => saw_it_made(before, who, prop))
+    }
+
+    if is_solid and prop.kind is :wall | :stairs { squares.push(prop.squares[0]) }
+  }
+
+  squares
+}
+
+fn expected_phase(before: Scene, now: Scene, index: Size) -> Int {
+  who = before.spectators[index]
+  (route, phase) = (who.stroll.route, phase_of(who.stroll))
+  ahead = square_at(route, next_phase(route, phase, _ => true))
+  if ahead == now.mime.square and not now.mime.is_high { return phase }
+
+  var trusted = List<Square>()
+  for id, prop in now.props {
+    if prop.kind is :plank and expected_opinion(before, now, index, id) is :believes {
+      trusted.extend(prop.squares)
+    }
+  }
+
+  next_phase(route, phase, square => {
+    (now.park.ground_at(square) is :grass or trusted.has(square))
+      and not barriers(before, now).has(square)
+  })
+}
+
+fn expected_dog_phase(before: Scene, now: Scene, dog: Stroll) -> Int {
+  var phase = phase_of(dog)
+  for _ in 0..2 {
+    here = square_at(dog.route, phase)
+    if here == now.park.hat or (here == now.mime.square and not now.mime.is_high) { break }
+    phase = next_phase(dog.route, phase, square => {
+      now.park.ground_at(square) is :grass and not barriers(before, now).has(square)
+    })
+  }
+
+  phase
+}
+
+// Says whether that square holds him at that height, given what's solid in this scene.
+fn is_borne(now: Scene, mime: Mime) -> Bool {
+  (ground, under) = (now.park.ground_at(mime.square), solid_kinds(now, mime.square))
+  if mime.is_high {
+    ground is :terrace or under.has(:stairs) or under.has(:rope)
+  } else {
+    ground is :grass or under.has(:plank)
+  }
+}
+
+fn has_hat(now: Scene) -> Bool {
+  now.mime.square == now.park.hat
+    and now.mime.is_high == (now.park.ground_at(now.park.hat) is :terrace)
+}
+
+fn expected_outcome(now: Scene) -> Outcome {
+  if not is_borne(now, now.mime) { return :fell }
+  if now.dog is some(dog) {
+    if dog.route[dog.at] == now.mime.square and not now.mime.is_high { return :bowled_over }
+    if dog.route[dog.at] == now.park.hat { return :hat_stolen }
+  }
+
+  if has_hat(now) { :won } else { :playing }
+}
+
+fn check_strolls(before: Scene, now: Scene) {
+  // Nobody else moves once he has stepped onto the hat, or onto nothing.
+  is_over = has_hat(now) or not is_borne(before, now.mime)
+  for index, was in before.spectators {
+    walk = now.spectators[index].stroll
+    expect walk.route == was.stroll.route
+    expect phase_of(walk)
+      == if is_over { phase_of(was.stroll) } else { expected_phase(before, now, index) }
+  }
+
+  expect now.dog?.route == before.dog?.route
+  if before.dog is some(was) and now.dog is some(dog) {
+    expect phase_of(dog)
+      == if is_over { phase_of(was) } else { expected_dog_phase(before, now, was) }
+  }
+}
+
 fn check_turn(before: Game, action: Action, after: Game) {
   now = after.scene
+  check_strolls(before.scene, now)
   for id, prop in now.props {
     expect now.is_solid(id) == is_held_up(now, id)
     if prop.kind is :wall | :stairs and is_held_up(now, id) {
@@ -89,15 +198,10 @@ fn check_turn(before: Game, action: Action, after: Game) {
     }
   }
 
-  (ground, under) = (now.park.ground_at(now.mime.square), solid_kinds(now, now.mime.square))
-  has_support = if now.mime.is_high {
-    ground is :terrace or under.has(:stairs) or under.has(:rope)
-  } else {
-    ground is :grass or under.has(:plank)
+  expect after.outcome == expected_outcome(now)
+  if action is :wait {
+    expect before.is_about_to_fall() == not is_borne(now, now.mime)
   }
-
-  expect (after.outcome is :fell) == not has_support
-  if action is :wait { expect before.is_about_to_fall() == not has_support }
 
   for who in now.spectators {
     square = who.stroll.square()
