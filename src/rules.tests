@@ -1,9 +1,11 @@
-// Plays at random in a crowded park, and checks each turn against the rules in NOTES.md. The checks
-// only read the game's fields, and have their own idea of sight, solidity and strolling.
+// Plays at random in a crowded park, the acts and random parks, and checks each turn against the
+// rules in NOTES.md. The checks only read the game's fields, and have their own idea of sight,
+// solidity and strolling.
 import random
+import ./acts
 import ./audience { Opinion, Person, Spectator }
 import ./game { Action, Game, Outcome }
-import ./helpers { game_with }
+import ./helpers { actions, game_with, solutions }
 import ./park { Direction, Square }
 import ./props { Kind, Prop }
 import ./scene { Mime, Scene }
@@ -219,24 +221,122 @@ fn random_action(edit rng: random.Rng) -> Action {
   }
 }
 
-test "random play keeps the rules" {
-  var doubts = 0, falls = 0, kinds_made = Set<Kind>()
-  for seed in 0..300 {
-    var rng = random.new(seed), current = crowded_park()
-    for _ in 0..200 {
-      action = random_action(edit rng)
-      next = current.after(action) catch _ { continue }
-      check_turn(current, action, next)
-      if next.outcome is :fell and action is :wait { falls += 1 }
-      if next.outcome is :playing { current = next }
-    }
+// How often the rarer things happened. A test that never reaches them shows little.
+type Tally {
+  outcomes: Set<Outcome> = Set(),
+  kinds_made: Set<Kind> = Set(),
+  // The spectators who ended a game with a doubt, and those of them who were Cleo.
+  doubters: Int = 0,
+  doubting_cleos: Int = 0,
+  // The falls that came of standing still.
+  falls: Int = 0,
+  steps_on_planks: Int = 0,
+}
 
-    doubts += current.scene.spectators.count(who => who.opinions.has(:doubts))
-    for prop in current.scene.props { kinds_made.add(prop.kind) }
+// Takes back any turn that ends the act, so as to go on playing.
+fn Tally.play(edit self, start: Game, tries: Int, edit rng: random.Rng) {
+  var current = start
+  for _ in 0..tries {
+    action = random_action(edit rng)
+    next = current.after(action) catch _ { continue }
+    check_turn(current, action, next)
+    @outcomes.add(next.outcome)
+    if next.outcome is :fell and action is :wait { @falls += 1 }
+    @steps_on_planks += next.scene.spectators.count(
+      who => next.scene.park.ground_at(who.stroll.square()) is :water
+    )
+    if next.outcome is :playing { current = next }
   }
 
-  // The park has to be lively enough for the rare rules to be tried.
-  expect doubts >= 20 and falls >= 20 and kinds_made.size == Kind.all.size
+  doubters = current.scene.spectators.filter(who => who.opinions.has(:doubts))
+  @doubters += doubters.size
+  @doubting_cleos += doubters.count(who => who.person is :cleo)
+  for prop in current.scene.props { @kinds_made.add(prop.kind) }
+}
+
+test "random play keeps the rules" {
+  var tally = Tally {}
+  for seed in 0..300 {
+    var rng = random.new(seed)
+    tally.play(crowded_park(), 200, edit rng)
+  }
+
+  expect tally.doubters >= 20 and tally.falls >= 20 and tally.kinds_made.size == Kind.all.size
+}
+
+// Random play alone would seldom get as far as a rope, so it sets out from each turn of a solution.
+test "random play keeps the rules in every act" {
+  var tally = Tally {}, rng = random.new(0)
+  for index, act in acts.all() {
+    var current = act.start
+    for action in actions(solutions[index]) {
+      for _ in 0..3 { tally.play(current, 60, edit rng) }
+      next = current.after(action)
+      check_turn(current, action, next)
+      current = next
+    }
+  }
+
+  expect tally.outcomes.size == Outcome.all.size and tally.kinds_made.size == Kind.all.size
+  expect tally.doubters >= 20 and tally.falls >= 20 and tally.steps_on_planks >= 20
+}
+
+// A random park is this small so that everyone keeps meeting.
+const random_columns = 10
+const random_rows = 6
+
+// Routes may run into anything, and cross or double back over themselves.
+fn random_corners(start: (Int, Int), edit rng: random.Rng) -> List<(Int, Int)> {
+  var corners = List.filled(1, start)
+  for _ in 0..rng.below(4) {
+    (x, y) = corners[corners.size - 1]
+    corners.push(
+      if rng.below(2) == 0 { (rng.below(random_columns), y) } else { (x, rng.below(random_rows)) }
+    )
+  }
+
+  corners
+}
+
+// Has Ada, Ben and Cleo, and usually the dog.
+fn random_park(edit rng: random.Rng) -> Game {
+  var places =
+    List.filled_by(random_columns * random_rows, at => (at % random_columns, at / random_columns))
+  rng.shuffle(edit places)
+
+  // The first places are for the mime, his hat, the dog and the three spectators.
+  var grid = List.filled(random_rows, List.filled(random_columns, "."))
+  for index, (x, y) in places {
+    grid[y][x] = match index {
+      0 => "@"
+      1 => ["h", "H"][rng.below(2)]
+      2..=5 => "."
+      else => [".", ".", ".", ".", ".", ".", "~", "~", "#", "#", "^"][rng.below(11)]
+    }
+  }
+
+  lines = grid.map(row => row.join("") + "#") + ["#".repeat(random_columns)]
+  dog: Stroll? = if rng.below(4) > 0 { Stroll(random_corners(places[2], edit rng)) } else { none }
+  var spectators = List<Spectator>()
+  for index, person in Person.all {
+    spectators.push(Spectator(person, random_corners(places[3 + index], edit rng)))
+  }
+
+  game_with(lines.map(line => line[..]), spectators, dog)
+}
+
+test "random play keeps the rules in random parks" {
+  var tally = Tally {}, rng = random.new(0)
+  for _ in 0..1500 { tally.play(random_park(edit rng), 150, edit rng) }
+
+  expect tally.outcomes.size == Outcome.all.size and tally.kinds_made.size == Kind.all.size
+  expect tally.doubting_cleos >= 20 and tally.falls >= 20 and tally.steps_on_planks >= 20
+}
+
+// `stet test --for` gives this one new seeds.
+test "random play keeps the rules in a park of any seed" (seed: Int) {
+  var tally = Tally {}, rng = random.new(seed)
+  tally.play(random_park(edit rng), 150, edit rng)
 }
 
 test "sight agrees with the plain version between every two squares" {
