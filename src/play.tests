@@ -1,0 +1,163 @@
+// Types random keys into each act, and after every key compares the game and the screen with a
+// plain account of what a player has been promised.
+import random
+import extra/term_ui as ui
+import ./acts
+import ./app { App }
+import ./game { Action, Game }
+import ./helpers { keys_for, solutions }
+import ./park { Direction }
+import ./props { Kind }
+import ./view
+
+type Mode = ready | aiming(Kind) | held(Action) | reading
+
+// `games` has the act's start, and then each turn that hasn't been taken back.
+type Player { act: Size = 0, games: List<Game>, mode: Mode = :ready } where not games.is_empty()
+
+fn Player.game(self) -> read Game { @games[@games.size - 1] }
+
+fn Player.begin(edit self, act: Int) {
+  index = act.floor_mod(solutions.size)
+  self = Player { act: index, games: [acts.all()[index].start] }
+}
+
+fn Player.ask(edit self, action: Action) {
+  @mode = :ready
+  next = @game().after(action) catch _ { return }
+  if next.outcome is :fell { @mode = :held(action) } else { @games.push(next) }
+}
+
+fn Player.point(edit self, direction: Direction) {
+  @ask(if @mode is :aiming(kind) { :perform(kind, direction) } else { :walk(direction) })
+}
+
+fn Player.pick(edit self, kind: Kind) {
+  can_mime = @game().outcome is :playing and @game().repertoire.has(kind)
+  @mode = if can_mime { :aiming(kind) } else { :ready }
+}
+
+fn Player.press(edit self, key: Char) {
+  if @mode is :reading {
+    if key is '?' | '\x1b' { @mode = :ready }
+    return
+  }
+
+  match key {
+    'h' => @point(:left)
+    'j' => @point(:down)
+    'k' => @point(:up)
+    'l' => @point(:right)
+    ' ' => @ask(:wait)
+    'p' => @pick(:plank)
+    'w' => @pick(:wall)
+    's' => @pick(:stairs)
+    'r' => @pick(:rope)
+    '\r' if @game().outcome is :won => @begin(@act + 1)
+    '\r' => if @mode is :held(action) {
+      @games.push(@game().after(action))
+      @mode = :ready
+    }
+    'u' | '\x7f' => {
+      @games.truncate(max(@games.size - 1, 1))
+      @mode = :ready
+    }
+    'a' => @begin(@act)
+    'n' => @begin(@act + 1)
+    'b' => @begin(@act - 1)
+    '?' => @mode = :reading
+    '\x1b' => @mode = :ready
+    else => {}
+  }
+}
+
+// The real view in a window of some size, and the player that it's compared with.
+type Trial { app: App, session: ui.Session, player: Player }
+
+fn Trial.new(size: (Int, Int)) -> Trial {
+  Trial {
+    app: App(acts.all()),
+    session: ui.Session.new(size),
+    player: Player { games: [acts.all()[0].start] },
+  }
+}
+
+fn Trial.screen(edit self) -> Text {
+  @session.render((edit provider) => with ui.View = edit provider { view.show(edit @app) }).text()
+}
+
+// Types a key, checks what comes of it, and returns the screen.
+fn Trial.press(edit self, key: Char) -> Text {
+  @player.press(key)
+  @session.send_keys("{key}", uses_alt: false)
+  screen = @screen()
+  expect @app.act_index == @player.act and @app.game == @player.game()
+  expect screen.contains("You would fall!") == (@player.mode is :held(_))
+  expect screen.contains("Which way?") == (@player.mode is :aiming(_))
+
+  is_due = @player.mode is not :reading and would_fall_by_waiting(@player.game())
+  expect screen.contains("WARNING: what you're standing on will fade next turn!") == is_due
+  expect screen.contains("(!)") == is_due
+  screen
+}
+
+fn would_fall_by_waiting(current: Game) -> Bool {
+  current.outcome is :playing and current.after(:wait).outcome is :fell
+}
+
+// Waiting is common, since that's how spectators get away. The keys that leave the act are rare.
+fn random_key(edit rng: random.Rng) -> Char {
+  keys = (if rng.below(50) == 0 {
+    "anb?x"
+  } else {
+    "          hhjjkklllpwsr\r\r\ru\x7f\x1b"
+  }).char_list()
+
+  keys[rng.below(keys.size)]
+}
+
+// A way to get a warning in each act. The second has only a wall, which nobody can stand on.
+const near_falls: List<Text> = [
+  "^..>.^<>>p>>>",
+  "",
+  ".<<s<.<",
+  "s>>",
+  ">>.>v>svv..",
+  "^.><>.p>>",
+  "^>.s^^.",
+  ".w<............<.>>>>>p>>......",
+]
+
+test "under random keys, each act and its warnings are just what they should be" {
+  set_time_limit(120s)
+  act = each(0..solutions.size)
+
+  // The random keys follow on from every other point in the solution, or from a warning.
+  solution = solutions[act]
+  openings = List.filled_by(solution.size / 2 + 1, half => "{solution[..solution.size - 2 * half]}")
+    + List.filled(6, near_falls[act])
+  var rng = random.new(act), warnings = 0, falls = 0
+  for round, opening in openings {
+    var trial = Trial([(80, 24), (81, 25), (120, 40)][round % 3])
+    for key in ("n".repeat(act) + keys_for(opening)).chars { _ = trial.press(key) }
+    for _ in 0..60 {
+      screen = trial.press(random_key(edit rng))
+      if trial.player.act != act { continue }
+      if screen.contains("WARNING") { warnings += 1 }
+      if trial.player.game().outcome is :fell { falls += 1 }
+    }
+  }
+
+  expect if act == 1 { warnings == 0 } else { warnings >= 10 and falls >= 10 }
+}
+
+test "Enter doesn't confirm a fall while the window is too small to show the warning" {
+  var trial = Trial((80, 24))
+  for key in "lll".chars { _ = trial.press(key) }
+  trial.session.resize((40, 10))
+  trial.session.send_keys("\r")
+  expect trial.screen().contains("Enlarge the window") and trial.app.game == trial.player.game()
+
+  trial.session.resize((80, 24))
+  expect trial.screen().contains("You would fall!") and trial.press('\r').contains("Splash!")
+}
