@@ -6,8 +6,9 @@ import ./acts
 import ./app { App }
 import ./game { Action, Game }
 import ./helpers { keys_for, solutions }
-import ./park { Direction }
+import ./park { Direction, Square }
 import ./props { Kind }
+import ./scene { Scene }
 import ./view
 
 type Mode = ready | aiming(Kind) | held(Action) | reading
@@ -72,10 +73,11 @@ fn Player.press(edit self, key: Char) {
 }
 
 // The real view in a window of some size, and the player that it's compared with.
-type Trial { app: App, session: ui.Session, player: Player }
+type Trial { size: (Int, Int), app: App, session: ui.Session, player: Player }
 
 fn Trial.new(size: (Int, Int)) -> Trial {
   Trial {
+    size,
     app: App(acts.all()),
     session: ui.Session.new(size),
     player: Player { games: [acts.all()[0].start] },
@@ -98,7 +100,48 @@ fn Trial.press(edit self, key: Char) -> Text {
   is_due = @player.mode is not :reading and would_fall_by_waiting(@player.game())
   expect screen.contains("WARNING: what you're standing on will fade next turn!") == is_due
   expect screen.contains("(!)") == is_due
+  if @player.mode is :ready | :held(_) and @player.game().outcome is :playing {
+    check_picture(@player.game().scene, screen, @size)
+  }
+
   screen
+}
+
+// A player plans by the picture, so it has to show where everyone is, what's lit and what's solid.
+fn check_picture(now: Scene, screen: Str, size: (Int, Int)) {
+  lines = screen.lines().map(line => line.pad_end(size.0).char_list())
+  for y in 0..park.rows {
+    for x in 0..park.columns {
+      // The park is centered below the header, and each square is 4 cells wide and 2 high.
+      (column, row) = ((size.0 - 76) / 2 + 4 * x, (size.1 - 24) / 2 + 1 + 2 * y)
+      check_square(
+        now,
+        Square { x, y },
+        lines[row][column..column + 4],
+        lines[row + 1][column..column + 4],
+      )
+    }
+  }
+}
+
+fn check_square(now: Scene, square: Square, top: [Char], bottom: [Char]) {
+  people = now.spectators.filter(who => who.stroll.square() == square)
+  if now.mime.square == square {
+    expect bottom.has('≡')
+  } else if now.has_dog_at(square) {
+    expect top.has('●')
+  } else if not people.is_empty() {
+    expect people.any(who => top.has(Char(who.person.title[0])))
+  } else if now.park.hat == square {
+    expect bottom == "▄██▄".char_list()
+  } else if now.prop_at(square) is some(id) {
+    expect bottom.has('╌') == not now.is_solid(id)
+    expect bottom.any(cell => cell is '▀' | '▄' | '═') == now.is_solid(id)
+  } else if now.park.ground_at(square) is not :tree {
+    is_lit = now.spectators.any(who => who.sees(now.park, square))
+    expect bottom.any(cell => cell is ',' | '≈' | '─' | '•') == is_lit
+    expect not bottom.any(cell => cell is '╌' | '▀' | '▄' | '═')
+  }
 }
 
 fn would_fall_by_waiting(current: Game) -> Bool {
