@@ -41,11 +41,13 @@ test "the last act can't be won unless Ben loses faith" {
   ) is none
 }
 
+// The proofs that no spectator walks on water, or into the mime, need her to start this way.
 test "routes stay clear of trees and terraces, and everyone starts on grass" {
   for act in all() {
     scene = act.start.scene
     expect scene.bodies().all(square => scene.park.ground_at(square) is :grass)
     for spectator in scene.spectators {
+      expect spectator.stroll.square() != scene.mime.square
       expect spectator.stroll.route.all(square => scene.park.ground_at(square) is :grass | :water)
     }
 

@@ -73,3 +73,10 @@ test "a stroll turns corners, and takes a turn to turn round at each end" {
 
   expect visited == "10 11 11 10 00 00 10 "
 }
+
+test "a route has each square from corner to corner, once and in order" {
+  stroll = Stroll([(2, 1), (4, 1), (4, 3), (4, 3), (3, 3), (3, 0)], head_start: 2)
+  expect stroll.route.map(square => "{square.x}{square.y}").join(" ")
+    == "21 31 41 42 43 33 32 31 30"
+  expect stroll.at == 2 and not stroll.is_returning
+}
