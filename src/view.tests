@@ -138,3 +138,19 @@ test "no keys make the mime fall, apart from Enter after a warning" (
 test "no prop can be chosen once the act is over" {
   expect screen_after("ll\rp") == screen_after("ll\r")
 }
+
+test "the first act can be won as README.md says" {
+  expect in_act(1, ">.......p>>>>>>").contains("You reached your hat in 14 turns.")
+}
+
+test "the screen says why a prop was refused" {
+  expect in_act(5, "r>").contains("You have to be up high to string a rope.")
+  expect in_act(4, "s>>p>").contains("From up here you can only mime a rope.")
+  expect in_act(6, "....w<w<").contains("You've already mimed something there.")
+}
+
+test "the screen says how an act was lost" {
+  expect screen_after("nnn" + keys_for("s>>.") + "\r").contains("You hang in the air")
+  expect in_act(2, "..............").contains("The dog runs off with your hat.")
+  expect in_act(8, "....").contains("The dog bowls you over.")
+}
