@@ -137,8 +137,6 @@ pub fn Game.after(self, action: Action) -> Game {
   prove if action is :perform(_, _) and middle.has_believer(newest) {
     not scene.has_somebody_inside(middle.props[newest])
   } by {
-    prove not middle.has_somebody_inside(middle.props[newest])
-    prove middle.is_solid(newest)
     prove if middle.props[newest].kind is :wall | :stairs {
       not middle.is_clear(middle.props[newest].squares[0])
     }

@@ -65,6 +65,8 @@ pub proof fn no_spectator_walks_on_water(current: Game, action: Action, index: S
       and (next.scene.park.ground_at(square) is :grass or next.scene.has_solid(:plank, square))
   }
 
+  // She only steps onto a plank that she believes in. Planks are never doubted, and she can see her
+  // own square, so it stays solid.
   if current.after(action) returns next {
     middle = current.mid_turn(action)
     walker = next.scene.spectators[index]
@@ -74,10 +76,8 @@ pub proof fn no_spectator_walks_on_water(current: Game, action: Action, index: S
         and middle.spectators[index].opinions[id] == current.scene.spectators[index].opinions[id]
     }
 
-    prove middle.bears_spectator(index, current.scene.spectators[index].stroll.square())
     prove walker.stroll == middle.next_stroll(index)
       or walker.stroll == current.scene.spectators[index].stroll
-    prove middle.bears_spectator(index, square)
     prove next.scene.props == middle.props
     prove every id, prop in middle.props {
       if prop.kind is :plank and middle.spectators[index].opinions[id] is :believes {
@@ -87,9 +87,6 @@ pub proof fn no_spectator_walks_on_water(current: Game, action: Action, index: S
 
     prove next.scene.bears_spectator(index, square)
     prove walker.sees(next.scene.park, square)
-    prove every id, prop in next.scene.props {
-      if prop.squares.has(square) and walker.opinions[id] is :believes { next.scene.is_solid(id) }
-    }
   }
 }
 
@@ -111,6 +108,7 @@ pub proof fn the_dog_never_jumps_a_wall(current: Game, action: Action, wall_at: 
     next.scene.dog is some(later) and (later.at - wall_at).sign() == (dog.at - wall_at).sign()
   }
 
+  // Nothing that the mime does makes the wall fade before the dog runs.
   if current.scene.dog is some(dog)
       and dog.route.get(wall_at) is some(square)
       and current.scene.has_solid(:wall, square)
@@ -120,10 +118,7 @@ pub proof fn the_dog_never_jumps_a_wall(current: Game, action: Action, wall_at: 
       if current.scene.is_solid(id) { middle.props[id] == prop and middle.is_solid(id) }
     }
 
-    prove middle.has_solid(:wall, square)
-    prove dog.at != wall_at
     once = middle.next_bound(dog)
-    prove once.route == dog.route and (once.at - wall_at).sign() == (dog.at - wall_at).sign()
     twice = middle.next_bound(once)
     prove (twice.at - wall_at).sign() == (dog.at - wall_at).sign()
   }

@@ -115,12 +115,7 @@ pub fn Park.has_clear_line(self, from: Square, to: Square) -> Bool {
     spec first = Square { x: left, y: top }
     spec second = Square { x: right, y: bottom }
     prove @is_screened(from, to, step, steps)
-        == (@ground_at(first) is :tree and @ground_at(second) is :tree) by {
-      prove is_near(first.x, from.x, to.x, step, steps)
-        and is_near(first.y, from.y, to.y, step, steps)
-      prove is_near(second.x, from.x, to.x, step, steps)
-        and is_near(second.y, from.y, to.y, step, steps)
-    }
+      == (@ground_at(first) is :tree and @ground_at(second) is :tree)
 
     if @ground[top][left] is :tree and @ground[bottom][right] is :tree { return false }
   }
