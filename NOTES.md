@@ -17,11 +17,15 @@
 
 ## Other rules
 - In a turn the mime acts, then everyone else moves at once, and then the spectators look. Reaching
-  the hat wins before anyone else moves. A refused move takes no turn.
+  the hat wins before anyone else moves, and a step onto nothing is a fall just as soon. A refused
+  move takes no turn.
+- The mime walks a square at a time, but not out of the park, or into a tree or a solid wall. At
+  ground level he can't walk into a terrace, a spectator or the dog.
 - Spectators see all around: Ben 3 squares, Ada 4 and Cleo 6. Only trees block sight.
 - Each act gives a fixed set of props. One that nobody saw made is used up, and never solid.
-- A plank covers up to three squares of water. A wall or stairs take one square of grass, with
-  nobody and no hat on it. All three are mimed from ground level.
+- A prop begins on the square beside the mime. A plank covers the water in a straight line, for up
+  to three squares. A wall or stairs take one square of grass, with nobody and no hat on it. All
+  three are mimed from ground level.
 - A rope is mimed from up high, and runs straight to the next terrace, over anything but a tree.
   People and the dog pass under it.
 - A prop can't share a square with another that somebody still believes in. One that nobody believes
@@ -31,8 +35,10 @@
 - Spectators go back and forth on fixed paths. They take a turn to turn round at a path's end, at a
   solid wall or stairs, and at water, unless they believe in a plank there. They wait while the mime
   is in their way, and pass each other and the dog freely.
-- The dog runs two squares a turn on its own path, and never uses a plank.
-- An act is lost by a fall, or if the dog reaches the mime or the hat. Only a fall is warned of.
+- The dog runs two squares a turn on its own path, and never uses a plank. It turns round where a
+  spectator would, which takes one of those two moves, and stops at the mime or the hat.
+- An act is lost by a fall, or if the dog reaches the mime or the hat. Only a fall is warned of. The
+  hat can't be picked up from a rope above it.
 - The warning banner is about staying put. Any move that ends in a fall waits for Enter.
 - Undo goes back as far as the start of the act. A win earns ☆, or ★ in par, until the player quits.
 - In a window under 80 by 24, no turns are played.
