@@ -154,3 +154,8 @@ test "the screen says how an act was lost" {
   expect in_act(2, "..............").contains("The dog runs off with your hat.")
   expect in_act(8, "....").contains("The dog bowls you over.")
 }
+
+test "the news of a busy turn is shown to its end" {
+  screen = in_act(6, "...^^w<.vw>......>p>").words().list().join(" ")
+  expect screen.contains("A believer can see wall 1 again.")
+}
