@@ -159,3 +159,10 @@ test "the news of a busy turn is shown to its end" {
   screen = in_act(6, "...^^w<.vw>......>p>").words().list().join(" ")
   expect screen.contains("A believer can see wall 1 again.")
 }
+
+test "the last words of the game are shown to their end, whichever act is won last" {
+  first = each(0..solutions.size)
+  scripts = solutions[first..] + solutions[..first]
+  screen = screen_after("n".repeat(first) + scripts.map(script => keys_for(script)).join("\r"))
+  expect screen.contains("That's every hat in the park") and screen.contains("an encore.")
+}
