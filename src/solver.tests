@@ -34,7 +34,7 @@ fn is_last_prop_useless(scene: Scene) -> Bool {
   not scene.has_believer(id) or (scene.props[id].kind is :wall and not is_on_route)
 }
 
-fn choices(current: Game) -> List<Action> {
+pub fn choices(current: Game) -> List<Action> {
   var list: List<Action> = [:wait]
   for direction in Direction.all {
     list.push(:walk(direction))

@@ -1,0 +1,62 @@
+// Wanders through each act, trying every move at every turn, to meet the rare turns on which a lot
+// happens at once.
+import random
+import extra/term_ui as ui
+import ./acts { Act }
+import ./solver { choices }
+import ./view
+
+// Returns the app just after a move, for each different set of words below the park that it finds.
+fn wordings(act: Act) -> List<App> {
+  var found = Map<List<Text>, App>(), rng = random.new(0)
+  for _ in 0..300 {
+    var current = act.start
+    for _ in 0..60 {
+      var onward = List<Game>()
+      for action in choices(current) {
+        // With only one act, a win is also the end of the game.
+        var state = App([Act { ..act, start: current }])
+        state.request(action)
+
+        // A prop that nobody saw would leave less to tell of on later turns.
+        now = state.game.scene
+        is_wasted = now.props.size > 0 and not now.has_believer(now.props.size - 1)
+        if state.prompt is :ready and state.game.outcome is :playing and not is_wasted {
+          onward.push(state.game)
+        }
+
+        found[words_for(state)] = state
+      }
+
+      current = rng.choice(onward) else break
+    }
+  }
+
+  found.values()
+}
+
+fn words_for(state: App) -> List<Text> {
+  now = state.game.scene
+  now.spectators.map(spectator => state_of_mind(now, spectator)) + [message(state)]
+}
+
+fn on_one_line(text: Str) -> Text { text.words().list().join(" ") }
+
+test "whatever is said below the park is on the smallest screen in full" {
+  set_time_limit(120s)
+  var longest = 0
+  for act in acts.all() {
+    for found in wordings(act) {
+      var state = copy found, session = ui.Session.new((80, 24))
+      frame =
+        session.render((edit provider) => with ui.View = edit provider { view.show(edit state) })
+      for text in words_for(state) {
+        expect on_one_line(frame.text()).contains(on_one_line(text))
+        longest = max(longest, text.char_count())
+      }
+    }
+  }
+
+  // The search has to get as far as a message that's too long for two rows.
+  expect longest > 2 * 76
+}
