@@ -7,32 +7,44 @@ import ./solver { choices }
 import ./view
 
 // Returns the app just after a move, for each different set of words below the park that it finds.
+// So that rare events get to pile up, each walk sets out from the latest turn that had some one
+// wording, with the mime either inside a prop or not.
 fn wordings(act: Act) -> List<App> {
-  var found = Map<List<Text>, App>(), rng = random.new(0)
-  for _ in 0..300 {
-    var current = act.start
-    for _ in 0..60 {
+  var found = Map<List<Text>, App>(), starts = Map<(List<Text>, Bool), Game>(), rng = random.new(0)
+  for _ in 0..1000 {
+    var current = rng.choice(starts.values()) else act.start
+    for _ in 0..30 {
       var onward = List<Game>()
       for action in choices(current) {
         // With only one act, a win is also the end of the game.
         var state = App([Act { ..act, start: current }])
         state.request(action)
-
-        // A prop that nobody saw would leave less to tell of on later turns.
-        now = state.game.scene
-        is_wasted = now.props.size > 0 and not now.has_believer(now.props.size - 1)
-        if state.prompt is :ready and state.game.outcome is :playing and not is_wasted {
+        words = words_for(state)
+        if is_worth_going_on(state) {
           onward.push(state.game)
+          starts[(words, is_mime_inside(state.game.scene))] = state.game
         }
 
-        found[words_for(state)] = state
+        found[words] = state
       }
 
-      current = rng.choice(onward) else break
+      // The first choice is to wait, which is how spectators get away and come back.
+      current = (if rng.below(2) == 0 { onward.first() } else { rng.choice(onward) }) else break
     }
   }
 
   found.values()
+}
+
+// A prop that nobody saw would leave less to tell of on later turns.
+fn is_worth_going_on(state: App) -> Bool {
+  now = state.game.scene
+  is_wasted = now.props.size > 0 and not now.has_believer(now.props.size - 1)
+  state.prompt is :ready and state.game.outcome is :playing and not is_wasted
+}
+
+fn is_mime_inside(now: Scene) -> Bool {
+  not now.mime.is_high and now.props.any(prop => prop.fills(now.mime.square))
 }
 
 fn words_for(state: App) -> List<Text> {
