@@ -62,7 +62,7 @@ fn loss(current: Game) -> Str? {
 fn applause(state: App) -> Text {
   praise = if state.game.turns <= state.act().par { "A flawless performance!" } else { "Bravo!" }
   next = if state.best.size == state.acts.size {
-    "That's every hat in the park. Take a bow, and press q, or Enter for an encore."
+    "That's every hat in the park. Take a bow! Press q, or Enter for an encore."
   } else {
     "Enter begins the next act."
   }
@@ -144,7 +144,7 @@ pub fn state_of_mind(now: Scene, spectator: Spectator) -> Text {
   "{spectator.person.title.pad_end(5)}{attention.pad_end(10)}{clauses.join("; ")}"
 }
 
-// The two lines below the park.
+// What's said below the park. In an act with all three spectators, it has to fit in two rows.
 pub fn message(state: App) -> Text {
   if state.game.outcome is :won { return applause(state) }
   if loss(state.game) is some(text) {

@@ -46,8 +46,14 @@ fn stage(app: App) {
   header(app)
   aim: Kind? = if app.prompt is :aiming(kind) { kind } else { none }
   ui.canvas(height: :fixed(picture.height), (edit frame) => picture.draw(edit frame, app.game, aim))
-  roster(app.game.scene)
-  ui.column(height: :fixed(2), () => ui.text(narration.message(app)))
+
+  // A long message can use the rows of any spectators who aren't in this act.
+  ui.column(height: :fixed(Person.all.size + 2), () => {
+    roster(app.game.scene)
+    ui.spacer()
+    ui.text(narration.message(app))
+  })
+
   repertoire(app)
   ui.label(
     "arrows walk  space wait  u undo  a again  n/b next/back  ? rules  q quit",
@@ -77,13 +83,11 @@ fn medal(app: App, index: Size) -> Str {
 }
 
 fn roster(now: Scene) {
-  ui.column(height: :fixed(Person.all.size), () => {
-    for spectator in now.spectators {
-      ui.label(narration.state_of_mind(now, spectator), style: Style {
-        color: picture.color_of(spectator.person),
-      })
-    }
-  })
+  for spectator in now.spectators {
+    ui.label(narration.state_of_mind(now, spectator), style: Style {
+      color: picture.color_of(spectator.person),
+    })
+  }
 }
 
 fn repertoire(app: App) {
