@@ -166,3 +166,8 @@ test "the last words of the game are shown to their end, whichever act is won la
   screen = screen_after("n".repeat(first) + scripts.map(script => keys_for(script)).join("\r"))
   expect screen.contains("That's every hat in the park") and screen.contains("an encore.")
 }
+
+test "a prop that nobody saw isn't taken for the wall that she saw him in" {
+  screen = in_act(6, "...^^w<.vw>......>p>").words().list().join(" ")
+  expect screen.contains("Press u to take it back. Cleo sees you inside wall 2")
+}
