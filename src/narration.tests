@@ -72,3 +72,29 @@ test "whatever is said below the park is on the smallest screen in full" {
   // The search has to get as far as a message that's too long for two rows.
   expect longest > 2 * 76
 }
+
+// "Nobody saw that" names no prop, so anything that came before it would be taken for its subject.
+test "the news of a turn begins with what the mime made, if he made anything" {
+  set_time_limit(120s)
+  var with_doubts = 0
+  for act in acts.all() {
+    for state in wordings(act) {
+      (now, text) = (state.game.scene, message(state))
+      before = state.previous() else continue
+      if state.game.outcome is not :playing or now.props == before.scene.props { continue }
+
+      id = now.props.size - 1
+      witnesses = now.spectators.filter(who => who.believes(id)).map(who => who.person.title)
+      expect text.starts_with(
+        if witnesses.is_empty() {
+          "Nobody saw that"
+        } else {
+          "{witnesses.join(" and ")} saw you make {now.props[id].kind.name} {id + 1}."
+        }
+      )
+      if text.contains("loses faith") { with_doubts += 1 }
+    }
+  }
+
+  expect with_doubts >= 5
+}
