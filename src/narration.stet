@@ -94,8 +94,9 @@ fn news(before: Scene, now: Scene) -> List<Text> {
     }
   }
 
-  if now.props.size > before.props.size { changes.insert(0, reception(now, before.props.size)) }
-  doubts + changes
+  var lines = doubts + changes
+  if now.props.size > before.props.size { lines.insert(0, reception(now, before.props.size)) }
+  lines
 }
 
 fn reception(now: Scene, id: Size) -> Text {
