@@ -220,3 +220,13 @@ test "stairs turn the dog back, and are spoiled like a wall" {
   game = played(game_with(["@"], [Spectator(:ben, [(2, 1), (6, 1)])]), "s>.....>")
   expect game.scene.spectators[0].opinions == [:doubts]
 }
+
+// This is an open question in NOTES.md.
+test "a dog that's out of a wall again as its believer comes into view doesn't spoil it" {
+  (head_start, square, opinion) = each((0, (1, 1), Opinion.doubts), (1, (0, 1), Opinion.believes))
+  dog = Stroll([(9, 7), (9, 1), (0, 1)], head_start)
+  game = played(game_with([".@"], [Spectator(:ben, [(2, 2), (6, 2)])], dog), "wv......")
+  expect game.scene.has_dog_at(Square { x: square.0, y: square.1 })
+  expect game.scene.spectators[0].opinions == [opinion]
+  expect game.scene.is_solid(0) == (opinion is :believes)
+}
