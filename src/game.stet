@@ -46,6 +46,7 @@ pub fn Game.new(take scene: Scene, take repertoire: List<Kind>) -> Game {
 // Returns the game as it will be one turn from now. The mime acts, then everyone else moves,
 // and then the spectators take in what they see.
 pub fn Game.after(self, action: Action) -> Game {
+  claim never panics except [out_of_turns]
   claim if action is :wait { succeeds == (@outcome is :playing) }
   claim if action is :walk(direction) {
     succeeds == (@outcome is :playing and landing(@scene, direction) is not none)
@@ -143,8 +144,10 @@ pub fn Game.after(self, action: Action) -> Game {
   }
 
   scene.look_around()
-  Game { outcome: judge(scene), scene, repertoire, turns: @turns + 1 }
+  Game { outcome: judge(scene), scene, repertoire, turns: Size.of(@turns + 1) else out_of_turns() }
 }
+
+fn out_of_turns() -> never { panic("an act has lasted for 2^56 turns") }
 
 // Returns the scene when the mime has acted, and nobody else has yet.
 pub fn Game.mid_turn(self, action: Action) -> Scene {

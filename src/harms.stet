@@ -123,3 +123,18 @@ pub proof fn the_dog_never_jumps_a_wall(current: Game, action: Action, wall_at: 
     prove (twice.at - wall_at).sign() == (dog.at - wall_at).sign()
   }
 }
+
+// The same goes for stairs, and for what's mimed in its path just as it's about to run.
+pub proof fn the_dog_never_passes_what_is_solid_as_it_runs(
+  current: Game,
+  action: Action,
+  at: Size,
+) {
+  claim if current.scene.dog is some(dog)
+      and dog.route.get(at) is some(square)
+      and current.mid_turn(action) returns middle
+      and (middle.has_solid(:wall, square) or middle.has_solid(:stairs, square))
+      and current.after(action) returns next {
+    next.scene.dog is some(later) and (later.at - at).sign() == (dog.at - at).sign()
+  }
+}
