@@ -171,3 +171,14 @@ test "a prop that nobody saw isn't taken for the wall that she saw him in" {
   screen = in_act(6, "...^^w<.vw>......>p>").words().list().join(" ")
   expect screen.contains("Press u to take it back. Cleo sees you inside wall 2")
 }
+
+test "the screen says when it's the dog or a spectator who was caught inside" {
+  expect in_act(8, ".w<.........<<<^............v").contains("Ben sees the dog inside wall 1")
+  expect in_act(7, "...^>s^.<v<>...........^>^..v").contains("Ada sees somebody inside stairs 1")
+}
+
+test "of two believers, only the one who can see the prop is said to hold it up" {
+  lines = in_act(7, "....<s>>>r>>>>>>>>>>>").lines().map(line => line.words().list().join(" "))
+  expect lines.any(line => line.starts_with("Ada") and line.ends_with("remembers stairs 1, rope 2"))
+  expect lines.any(line => line.starts_with("Ben") and line.contains("holds up rope 2"))
+}
