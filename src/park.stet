@@ -101,7 +101,8 @@ spec fn is_near(place: Int, from: Int, to: Int, step: Int, steps: Int) -> Bool {
 }
 
 // Says whether no tree stands between two squares. A line that runs exactly between two other
-// squares is only blocked if both have trees, which makes sight the same in both directions.
+// squares is only blocked if both have trees, which makes sight the same in both directions. It can
+// pass between two trees that touch only at their corners.
 pub fn Park.has_clear_line(self, from: Square, to: Square) -> Bool {
   claim never panics
   claim result == not @is_hidden(from, to)

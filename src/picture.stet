@@ -97,7 +97,7 @@ pub fn draw(edit frame: Frame, current: Game, aim: Kind?) {
   )
 }
 
-// A figure is narrower than its square, so that the edge of any prop there still shows.
+// A person is narrower than a square, so that the edge of any prop there still shows.
 fn paint(edit frame: Frame, now: Scene, square: Square, sprite: Sprite, color: Color) {
   style = Style {
     color,
