@@ -1,26 +1,20 @@
 # Notes
 
 ## Open questions
-- **How can a believer see anyone walk through a prop, when her looking makes it solid?** We keep
-  the rule on solidity exact, for everyone. So somebody can only enter a prop while no believer is
-  looking, and a believer loses faith if she comes into view while they're still inside it.
-- **Does she lose faith in that prop, or in the whole act?** Only in that prop, and for good.
-- **Does the mime count as a believer?** No, or everything near him would be solid. Nor does the dog.
-- **Does she witness what happens during the step that brings her into view?** We say no: she looks
-  when everyone has moved. So the dog can run right through a faded wall on that turn, and she goes
-  on believing, though she'd doubt if it had stopped inside. To see it in act 2, press space, ↓, ↓,
-  `w`, →, space, ↑ and space. The alternative is that she doubts whatever was passed through then.
-- **Should Enter count if it's typed ahead of the warning?** It does. If a move and Enter arrive
-  together, as over a slow link, he falls before "You would fall!" is drawn, and `u` takes it back.
-  The alternative is to ignore Enter until the warning has been up for a moment.
+None.
 
 ## Rules that must always hold
 1. A prop is solid exactly when at least one spectator who believes in it can see it.
 2. A spectator believes only in the props that she saw being made.
 3. She loses faith in a prop exactly when she sees somebody inside it, and never gets it back.
 4. Nobody is ever inside a solid prop, and the mime never stands on nothing.
-5. I never fall without a warning, unless I type Enter ahead of it, and it's never a false alarm.
-6. Every hat can be reached.
+5. Every move that ends in a fall is held back with a warning, only Enter plays it, and no warning
+   is a false alarm.
+6. Every hat can be reached, and every par is the fewest turns.
+7. A spectator leaves her path only for a beckon that she saw, and follows only while she can see
+   the mime, for six turns at most per beckon.
+8. She never moves more than a square a turn, and unless she's blocked or beckoned, she gets back to
+   where she left her path.
 
 ## Other rules
 - In a turn the mime acts, then everyone else moves at once, and then the spectators look. Reaching
@@ -38,6 +32,12 @@
   People and the dog pass under it.
 - A prop can't share a square with another that somebody still believes in. One that nobody believes
   in is no longer drawn.
+- The rule on solidity is exact for everyone, so somebody can only enter a prop while no believer is
+  looking. A believer loses faith if she comes into view while they're still inside it, and only in
+  that prop.
+- A spectator looks when everyone has moved, and not during the step that brings her into view. So
+  the dog can run right through a faded wall on that turn, and she goes on believing.
+- Neither the mime nor the dog counts as a believer.
 - Only walls and stairs can have somebody inside them, so planks and ropes are never doubted.
 - Solid stairs are the only way up or down, from any side. Stepping off a terrace or rope is a fall.
 - Spectators go back and forth on fixed paths. They take a turn to turn round at a path's end, at a
@@ -49,6 +49,34 @@
   hat can't be picked up from a rope above it.
 - Where figures share a square, the mime is drawn over the dog, and the dog over a spectator. Any of
   them hides the hat.
-- The warning banner is about staying put. Any move that ends in a fall waits for Enter.
+- The warning banner is about staying put. It names the prop that will fade and who holds it up now,
+  and the act's hint is hidden while it's up.
+- Enter counts even if it's typed ahead. If it arrives together with a move that's held back, it
+  plays that move before "You would fall!" has been drawn.
 - Undo goes back as far as the start of the act. A win earns ☆, or ★ in par, until the player quits.
 - In a window under 80 by 24, no turns are played.
+
+### Beckoning
+- Each act gives a fixed number of beckons, shown beside its props, and acts 1 to 8 give none. A
+  beckon takes a turn, from the ground or up high, and is used up even if nobody saw it. The message
+  names those who did. The dog takes no notice.
+- Every spectator who sees the mime as he beckons follows him for six turns, counting that one,
+  whatever she was doing. Turns that were left from an earlier beckon aren't added.
+- A follower steps towards where the mime now is, along the axis on which he's farther away, or left
+  or right on a tie. If that's barred she tries the other axis, provided that it brings her nearer,
+  and otherwise stands still. She also stands still beneath him or beside him (not diagonally),
+  however high he is.
+- She walks on grass and on planks that she believes in, but never into a solid wall or solid stairs.
+- If she can't see him when it's her move, she gives up, and that move is her first one back. If she
+  is already where she left her path, she strolls on with that move.
+- Going back, she retraces her steps to where she left her path, even those that ran along it, and
+  then strolls on in her old direction. She waits while a solid wall, solid stairs or the mime at
+  ground level blocks her.
+- When she follows him onto a square of her way back, that way is cut short to there. If she's
+  beckoned again, her new steps add to it.
+- Off her path she sees, believes, doubts and passes others as usual.
+- Her line says "follows (N)" while N turns are left, and then "going back" until she has returned.
+  Her way back is marked on the ground, and over any prop there. While she follows, she's drawn
+  without an arrow, since her next step depends on his.
+- Acts 9 to 12 each need every prop and beckon that they give, and can be won in par with three waits
+  at most, and no pacing to pass time.
