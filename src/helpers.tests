@@ -78,3 +78,12 @@ pub const solutions: List<Text> = [
 pub fn keys_for(script: Str) -> Text {
   script.replace("^", "k").replace("v", "j").replace("<", "h").replace(">", "l").replace(".", " ")
 }
+
+pub fn listed(people: [Spectator]) -> Text {
+  match people.map(who => who.person.title) {
+    [only] => "{only}"
+    [first, second] => "{first} and {second}"
+    [first, second, third] => "{first}, {second} and {third}"
+    else => panic("there are one to three spectators")
+  }
+}

@@ -4,8 +4,6 @@ import ./audience { Spectator }
 import ./game { Game, Refusal }
 import ./scene { Scene }
 
-pub const warning = "WARNING: what you're standing on will fade next turn!"
-
 pub const rules = """
   Reach your hat. You take a turn, and then everyone else does.
 
@@ -72,6 +70,24 @@ fn applause(state: App) -> Text {
 
 fn prop_name(now: Scene, id: Size) -> Text { "{now.props[id].kind.name} {id + 1}" }
 
+// Returns "Ada", "Ada and Ben" or "Ada, Ben and Cleo".
+fn names_of(people: [Spectator]) -> Text {
+  require not people.is_empty()
+
+  names = people.map(spectator => "{spectator.person.title}")
+  last = names.size - 1
+  if last == 0 { names[0] } else { "{names[..last].join(", ")} and {names[last]}" }
+}
+
+// The banner for a mime who is about to fall.
+pub fn warning(now: Scene) -> Text {
+  id = now.prop_at(now.mime.square) else panic("only a prop can fade from under him")
+  holders = now.spectators.filter(
+    spectator => spectator.believes(id) and spectator.sees_prop(now.park, now.props[id])
+  )
+  "WARNING: {prop_name(now, id)}, held up by {names_of(holders)}, will fade next turn!"
+}
+
 // Says what was learned, doubted, lost from sight or seen again in the last turn.
 fn news(before: Scene, now: Scene) -> List<Text> {
   var doubts = List<Text>(), changes = List<Text>()
@@ -100,14 +116,12 @@ fn news(before: Scene, now: Scene) -> List<Text> {
 }
 
 fn reception(now: Scene, id: Size) -> Text {
-  names = now.spectators
-    .filter(spectator => spectator.believes(id))
-    .map(spectator => "{spectator.person.title}")
-  if names.is_empty() {
+  witnesses = now.spectators.filter(spectator => spectator.believes(id))
+  if witnesses.is_empty() {
     return "Nobody saw that, so it will never be solid. Press u to take it back."
   }
 
-  "{names.join(" and ")} saw you make {prop_name(now, id)}."
+  "{names_of(witnesses)} saw you make {prop_name(now, id)}."
 }
 
 fn intruder(now: Scene, id: Size) -> Str {
@@ -160,7 +174,8 @@ pub fn message(state: App) -> Text {
         []
       }
 
-      if lines.is_empty() { state.act().hint } else { lines.join(" ") }
+      is_quiet = lines.is_empty() and not state.game.is_about_to_fall()
+      if is_quiet { state.act().hint } else { lines.join(" ") }
     }
     :refused(reason) => refusal(reason)
     :aiming(kind) => "Which way? Press an arrow, or Esc.\n{kind.rule}"

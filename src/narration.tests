@@ -3,16 +3,21 @@
 import random
 import extra/term_ui as ui
 import ./acts { Act }
+import ./helpers { listed, played }
 import ./solver { choices }
 import ./view
+
+// In the box, this leads to a turn with news of three rows, which few random walks come across.
+const before_busy_turn = "...^^w<.vw>......>"
 
 // Returns the app just after a move, for each different set of words below the park that it finds.
 // So that rare events get to pile up, each walk sets out from the latest turn that had some one
 // wording, with the mime either inside a prop or not.
 fn wordings(act: Act) -> List<App> {
   var found = Map<List<Text>, App>(), starts = Map<(List<Text>, Bool), Game>(), rng = random.new(0)
-  for _ in 0..1000 {
+  for round in 0..=1000 {
     var current = rng.choice(starts.values()) else act.start
+    if round == 1000 and act.title == "The Box" { current = played(act.start, before_busy_turn) }
     for _ in 0..30 {
       var onward = List<Game>()
       for action in choices(current) {
@@ -84,12 +89,12 @@ test "the news of a turn begins with what the mime made, if he made anything" {
       if state.game.outcome is not :playing or now.props == before.scene.props { continue }
 
       id = now.props.size - 1
-      witnesses = now.spectators.filter(who => who.believes(id)).map(who => who.person.title)
+      witnesses = now.spectators.filter(who => who.believes(id))
       expect text.starts_with(
         if witnesses.is_empty() {
           "Nobody saw that"
         } else {
-          "{witnesses.join(" and ")} saw you make {now.props[id].kind.name} {id + 1}."
+          "{listed(witnesses)} saw you make {now.props[id].kind.name} {id + 1}."
         }
       )
       if text.contains("loses faith") { with_doubts += 1 }

@@ -5,7 +5,7 @@ import extra/term_ui as ui
 import ./acts
 import ./app { App }
 import ./game { Action, Game }
-import ./helpers { keys_for, solutions }
+import ./helpers { keys_for, listed, solutions }
 import ./park { Direction, Square }
 import ./props { Kind }
 import ./scene { Scene }
@@ -98,7 +98,12 @@ fn Trial.press(edit self, key: Char) -> Text {
   expect screen.contains("Which way?") == (@player.mode is :aiming(_))
 
   is_due = @player.mode is not :reading and would_fall_by_waiting(@player.game())
-  expect screen.contains("WARNING: what you're standing on will fade next turn!") == is_due
+  expect screen.contains("WARNING") == is_due
+  if is_due {
+    expect screen.contains(banner_for(@player.game().scene))
+    expect not screen.contains(@app.act().hint.first_bytes(30))
+  }
+
   expect screen.contains("(!)") == is_due
   if @player.mode is :ready | :held(_) and @player.game().outcome is :playing {
     check_picture(@player.game().scene, screen, @size)
@@ -142,6 +147,17 @@ fn check_square(now: Scene, square: Square, top: [Char], bottom: [Char]) {
     expect bottom.any(cell => cell is ',' | '≈' | '─' | '•') == is_lit
     expect not bottom.any(cell => cell is '╌' | '▀' | '▄' | '═')
   }
+}
+
+fn banner_for(now: Scene) -> Text {
+  for id, prop in now.props {
+    holders = now.spectators.filter(who => who.believes(id) and who.sees_prop(now.park, prop))
+    if prop.squares.has(now.mime.square) and not holders.is_empty() {
+      return "WARNING: {prop.kind.name} {id + 1}, held up by {listed(holders)}, will fade next turn!"
+    }
+  }
+
+  panic("he isn't on a solid prop")
 }
 
 fn would_fall_by_waiting(current: Game) -> Bool {

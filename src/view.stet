@@ -63,7 +63,7 @@ fn stage(app: App) {
 
 fn header(app: App) {
   if app.game.is_about_to_fall() {
-    return ui.label(narration.warning, style: alarm, align: :center)
+    return ui.label(narration.warning(app.game.scene), style: alarm, align: :center)
   }
 
   ui.row(gap: 2, () => {

@@ -1,10 +1,21 @@
 // A Session runs the view with no terminal.
-import ./acts
-import ./helpers { keys_for, solutions }
+import ./acts { Act }
+import ./audience { Spectator }
+import ./game { Game }
+import ./helpers { game_with, keys_for, solutions }
 
 // Returns the text on the screen after these keys are typed.
 fn screen_after(keys: Str, size: (Int, Int) = (80, 24)) -> Text {
-  var app = App(acts.all()), session = ui.Session.new(size)
+  screen_of(App(acts.all()), keys, size)
+}
+
+// The same, for a script in an act of the test's own.
+fn screen_from(start: Game, script: Str) -> Text {
+  screen_of(App([Act { title: "", hint: "A hint.", par: 0, start }]), keys_for(script), (80, 24))
+}
+
+fn screen_of(take start: App, keys: Str, size: (Int, Int)) -> Text {
+  var app = start, session = ui.Session.new(size)
   session.send_keys(keys, uses_alt: false)
   frame = session.render((edit provider) => with ui.View = edit provider { show(edit app) })
   frame.text()
@@ -40,6 +51,24 @@ test "stepping into the pond takes Enter, and u takes it back" {
 test "the screen warns before the plank fades" {
   expect not screen_after("l        pll ").contains("WARNING")
   expect screen_after("l        pll  ").contains("WARNING")
+}
+
+test "the banner names the prop and who holds it up, whatever else is being said" {
+  screen = in_act(1, ">........p>>.." + each("", ".", "w"))
+  expect screen.contains("WARNING: plank 1, held up by Ada, will fade next turn!")
+}
+
+test "the hint is hidden while the banner is up, and only then" {
+  expect in_act(1, ">........p>>.").contains("Stand at the pond's edge")
+  expect not in_act(1, ">........p>>..").contains("Stand at the pond's edge")
+  expect in_act(1, ">........p>>..<").contains("No believer can see plank 1 now.")
+  expect in_act(1, ">........p>>..<.").contains("Stand at the pond's edge")
+}
+
+test "the longest banner fits on the screen" {
+  leaving = Person.all.map(person => Spectator(person, [(person.sight - 1, 1), (12, 1)]))
+  expect screen_from(game_with(["@"], leaving), "s>>")
+    .contains("WARNING: stairs 1, held up by Ada, Ben and Cleo, will fade next turn!")
 }
 
 test "the whole game can be played from the keyboard" {
