@@ -47,8 +47,10 @@ test "routes stay clear of trees and terraces, and everyone starts on grass" {
     scene = act.start.scene
     expect scene.bodies().all(square => scene.park.ground_at(square) is :grass)
     for spectator in scene.spectators {
-      expect spectator.stroll.square() != scene.mime.square
-      expect spectator.stroll.route.all(square => scene.park.ground_at(square) is :grass | :water)
+      expect spectator.place.square != scene.mime.square
+      expect spectator.place.stroll.route.all(
+        square => scene.park.ground_at(square) is :grass | :water
+      )
     }
 
     if scene.dog is some(dog) {

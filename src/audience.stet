@@ -1,5 +1,6 @@
 // The spectators: what each can see, and what she makes of it.
 import ./park { Park, Square }
+import ./place { Place }
 import ./props { Prop }
 import ./stroll { Stroll }
 
@@ -13,15 +14,15 @@ pub table Person | title: Str | sight: Int {
 pub type Opinion = unaware | believes | doubts
 
 // She has an opinion of each prop, in the order that they were made.
-pub data Spectator { person: Person, stroll: Stroll, opinions: List<Opinion> = [] }
+pub data Spectator { person: Person, place: Place, opinions: List<Opinion> = [] }
 
 pub fn Spectator.new(person: Person, corners: [(Int, Int)], head_start: Size = 0) -> Spectator {
-  Spectator { person, stroll: Stroll(corners, head_start) }
+  Spectator { person, place: Place(Stroll(corners, head_start)) }
 }
 
 // A spectator looks all around, as far as her sight goes, but not through trees.
 pub fn Spectator.sees(self, park: Park, square: Square) -> Bool {
-  spec seat = @stroll.route[@stroll.at]
+  spec seat = @place.square
   spec across = square.x - seat.x
   spec down = square.y - seat.y
   spec reach = match @person {
@@ -34,9 +35,9 @@ pub fn Spectator.sees(self, park: Park, square: Square) -> Bool {
   claim result
     == (4 * (across * across + down * down) < (2 * reach + 1) * (2 * reach + 1)
       and not park.is_hidden(seat, square))
-  claim if square == @stroll.square() { result }
+  claim if square == @place.square { result }
 
-  eye = @stroll.square()
+  eye = @place.square
   (dx, dy) = (square.x - eye.x, square.y - eye.y)
 
   // The extra half square rounds off the spikes that an exact circle has on a grid.
@@ -54,7 +55,7 @@ pub fn Spectator.believes(self, id: Size) -> Bool { @opinions[id] is :believes }
 
 // To see a prop made, she has to see both the mime and the place where he puts it.
 pub fn Spectator.after_performance(self, park: Park, mime: Square, prop: Prop) -> Spectator {
-  claim result.person == @person and result.stroll == @stroll
+  claim result.person == @person and result.place == @place
   claim result.opinions
     == @opinions + [
       if @sees(park, mime) and @sees_prop(park, prop) { Opinion.believes } else { Opinion.unaware },
@@ -81,7 +82,7 @@ pub fn Spectator.catches(self, park: Park, prop: Prop, bodies: [Square]) -> Bool
 pub fn Spectator.after_looking(self, park: Park, made: [Prop], bodies: [Square]) -> Spectator {
   require made.size == @opinions.size
 
-  claim result.person == @person and result.stroll == @stroll and result.opinions.size == made.size
+  claim result.person == @person and result.place == @place and result.opinions.size == made.size
   claim every id in 0..made.size {
     result.opinions[id]
       == if @believes(id) and @catches(park, made[id], bodies) {

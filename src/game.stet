@@ -116,7 +116,7 @@ pub fn Game.after(self, action: Action) -> Game {
     if judge(middle) is :playing {
       result.scene.has_strolled_from(middle)
     } else {
-      result.scene.has_same_strolls(middle)
+      result.scene.has_same_places(middle)
     }
   }
 
@@ -152,7 +152,7 @@ fn out_of_turns() -> never { panic("an act has lasted for 2^56 turns") }
 // Returns the scene when the mime has acted, and nobody else has yet.
 pub fn Game.mid_turn(self, action: Action) -> Scene {
   claim if succeeds {
-    result.park == @scene.park and result.has_same_strolls(@scene)
+    result.park == @scene.park and result.has_same_places(@scene)
   }
 
   claim if succeeds and action is not :perform(_, _) {

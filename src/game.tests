@@ -25,15 +25,15 @@ test "the act ends at the hat, or in the pond" {
 test "a spectator strolls a square each turn, and turns round at water" {
   game = game_with(["...~.", "@"], [Spectator(:ada, [(0, 0), (4, 0)])])
   expect [".", "..", "...", "...."].map(
-    script => played(game, script).scene.spectators[0].stroll.at
+    script => played(game, script).scene.spectators[0].place.stroll.at
   ) == [1, 2, 2, 1]
 }
 
 test "a spectator and the mime don't walk into each other" {
   game = game_with(["..@"], [Spectator(:ada, [(0, 0), (4, 0)])])
-  expect played(game, "....").scene.spectators[0].stroll.at == 1
+  expect played(game, "....").scene.spectators[0].place.stroll.at == 1
   expect played(game, ".<") fails :occupied
-  expect played(game, "....v").scene.spectators[0].stroll.at == 2
+  expect played(game, "....v").scene.spectators[0].place.stroll.at == 2
 }
 
 test "a plank bears the mime only if somebody saw it made" {
@@ -90,8 +90,8 @@ test "a spectator crosses only a plank that she believes in herself" {
   map = ["......@", "......~"]
   near = played(game_with(map, [Spectator(:ben, [(4, 1), (9, 1)]), seated]), "pv......")
   far = played(game_with(map, [Spectator(:ben, [(1, 1), (9, 1)]), seated]), "pv....")
-  expect near.scene.spectators[0].stroll.square().x > 6
-  expect far.scene.is_solid(0) and far.scene.spectators[0].stroll.is_returning
+  expect near.scene.spectators[0].place.square.x > 6
+  expect far.scene.is_solid(0) and far.scene.spectators[0].place.stroll.is_returning
 }
 
 test "a solid wall stops the mime, and an unseen one doesn't" {
@@ -112,8 +112,8 @@ test "a solid wall turns back even a spectator who doesn't believe in it" {
     "w>.....",
   )
   expect game.scene.spectators[0].opinions == [:unaware]
-  expect game.scene.spectators[0].stroll.square().x == 3
-    and game.scene.spectators[0].stroll.is_returning
+  expect game.scene.spectators[0].place.square.x == 3
+    and game.scene.spectators[0].place.stroll.is_returning
 }
 
 // Ben sees the wall made at (1, 0). He can't see it after turns 3 to 6, and can after turn 7.

@@ -57,10 +57,10 @@ pub proof fn open_grass_is_never_refused(current: Game, direction: Direction) {
 // Spectators can't fall, so one who has something under her has to keep it.
 pub proof fn no_spectator_walks_on_water(current: Game, action: Action, index: Size) {
   require index < current.scene.spectators.size
-  require current.scene.bears_spectator(index, current.scene.spectators[index].stroll.square())
+  require current.scene.bears_spectator(index, current.scene.spectators[index].place.square)
 
   claim if current.after(action) returns next {
-    square = next.scene.spectators[index].stroll.square()
+    square = next.scene.spectators[index].place.square
     next.scene.bears_spectator(index, square)
       and (next.scene.park.ground_at(square) is :grass or next.scene.has_solid(:plank, square))
   }
@@ -70,14 +70,14 @@ pub proof fn no_spectator_walks_on_water(current: Game, action: Action, index: S
   if current.after(action) returns next {
     middle = current.mid_turn(action)
     walker = next.scene.spectators[index]
-    square = walker.stroll.square()
+    square = walker.place.square
     prove every id, prop in current.scene.props {
       middle.props[id] == prop
         and middle.spectators[index].opinions[id] == current.scene.spectators[index].opinions[id]
     }
 
-    prove walker.stroll == middle.next_stroll(index)
-      or walker.stroll == current.scene.spectators[index].stroll
+    prove walker.place.stroll == middle.next_stroll(index)
+      or walker.place.stroll == current.scene.spectators[index].place.stroll
     prove next.scene.props == middle.props
     prove every id, prop in middle.props {
       if prop.kind is :plank and middle.spectators[index].opinions[id] is :believes {
@@ -92,10 +92,10 @@ pub proof fn no_spectator_walks_on_water(current: Game, action: Action, index: S
 
 pub proof fn the_mime_and_a_spectator_never_collide(current: Game, action: Action, index: Size) {
   require index < current.scene.spectators.size
-  require current.scene.mime != Mime { square: current.scene.spectators[index].stroll.square() }
+  require current.scene.mime != Mime { square: current.scene.spectators[index].place.square }
 
   claim if current.after(action) returns next {
-    next.scene.mime != Mime { square: next.scene.spectators[index].stroll.square() }
+    next.scene.mime != Mime { square: next.scene.spectators[index].place.square }
   }
 }
 

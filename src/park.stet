@@ -23,6 +23,11 @@ pub fn Square.neighbor(self, direction: Direction) -> Square? {
   Square { x: try Column.of(@x + direction.dx), y: try Row.of(@y + direction.dy) }
 }
 
+// How many steps apart they'd be on open grass.
+pub fn Square.distance_to(self, other: Square) -> Int {
+  (other.x - @x).abs() + (other.y - @y).abs()
+}
+
 // The square that's `steps` away in a straight line, or none if that's outside the park.
 pub spec fn Square.away(self, direction: Direction, steps: Int) -> Square? {
   (x, y) = match direction {

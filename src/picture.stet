@@ -82,8 +82,8 @@ pub fn draw(edit frame: Frame, current: Game, aim: Kind?) {
   }
 
   for spectator in now.spectators {
-    head = "({spectator.person.title.first_bytes(1)}){heading(spectator.stroll)}"
-    paint(edit frame, now, spectator.stroll.square(), [head, `/█\`], color_of(spectator.person))
+    head = "({spectator.person.title.first_bytes(1)}){heading(spectator.place.stroll)}"
+    paint(edit frame, now, spectator.place.square, [head, `/█\`], color_of(spectator.person))
   }
 
   if now.dog is some(dog) { paint(edit frame, now, dog.square(), dog_sprite(dog), brown) }
@@ -121,7 +121,7 @@ fn draw_ground(edit frame: Frame, now: Scene, square: Square) {
   }
 
   for spectator in now.spectators {
-    if spectator.stroll.route.has(square) {
+    if spectator.place.stroll.route.has(square) {
       paint(
         edit frame,
         now,

@@ -130,7 +130,7 @@ fn check_picture(now: Scene, screen: Str, size: (Int, Int)) {
 }
 
 fn check_square(now: Scene, square: Square, top: [Char], bottom: [Char]) {
-  people = now.spectators.filter(who => who.stroll.square() == square)
+  people = now.spectators.filter(who => who.place.square == square)
   if now.mime.square == square {
     expect bottom.has('≡')
   } else if now.has_dog_at(square) {

@@ -24,7 +24,7 @@ fn crowded_park() -> Game {
 }
 
 fn can_see(now: Scene, who: Spectator, square: Square) -> Bool {
-  eye = who.stroll.route[who.stroll.at]
+  eye = who.place.square
   (dx, dy) = (F64(square.x - eye.x), F64(square.y - eye.y))
   if (dx * dx + dy * dy).sqrt() > F64(who.person.sight) + 0.5 { return false }
 
@@ -61,7 +61,7 @@ fn solid_kinds(now: Scene, square: Square) -> List<Kind> {
 fn is_occupied(now: Scene, square: Square) -> Bool {
   (now.mime.square == square and not now.mime.is_high)
     or (now.dog is some(dog) and dog.route[dog.at] == square)
-    or now.spectators.any(who => who.stroll.route[who.stroll.at] == square)
+    or now.spectators.any(who => who.place.square == square)
 }
 
 fn saw_it_made(before: Scene, who: Spectator, prop: Prop) -> Bool {
@@ -114,7 +114,7 @@ fn barriers(before: Scene, now: Scene) -> List<Square> {
 
 fn expected_phase(before: Scene, now: Scene, index: Size) -> Int {
   who = before.spectators[index]
-  (route, phase) = (who.stroll.route, phase_of(who.stroll))
+  (route, phase) = (who.place.stroll.route, phase_of(who.place.stroll))
   ahead = square_at(route, next_phase(route, phase, _ => true))
   if ahead == now.mime.square and not now.mime.is_high { return phase }
 
@@ -173,10 +173,10 @@ fn check_strolls(before: Scene, now: Scene) {
   // Nobody else moves once he has stepped onto the hat, or onto nothing.
   is_over = has_hat(now) or not is_borne(before, now.mime)
   for index, was in before.spectators {
-    walk = now.spectators[index].stroll
-    expect walk.route == was.stroll.route
+    walk = now.spectators[index].place.stroll
+    expect walk.route == was.place.stroll.route
     expect phase_of(walk)
-      == if is_over { phase_of(was.stroll) } else { expected_phase(before, now, index) }
+      == if is_over { phase_of(was.place.stroll) } else { expected_phase(before, now, index) }
   }
 
   expect now.dog?.route == before.dog?.route
@@ -206,7 +206,7 @@ fn check_turn(before: Game, action: Action, after: Game) {
   }
 
   for who in now.spectators {
-    square = who.stroll.square()
+    square = who.place.square
     expect now.park.ground_at(square) is :grass or solid_kinds(now, square).has(:plank)
     expect now.mime.is_high or square != now.mime.square
   }
@@ -243,7 +243,7 @@ fn Tally.play(edit self, start: Game, tries: Int, edit rng: random.Rng) {
     @outcomes.add(next.outcome)
     if next.outcome is :fell and action is :wait { @falls += 1 }
     @steps_on_planks += next.scene.spectators.count(
-      who => next.scene.park.ground_at(who.stroll.square()) is :water
+      who => next.scene.park.ground_at(who.place.square) is :water
     )
     if next.outcome is :playing { current = next }
   }

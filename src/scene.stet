@@ -1,6 +1,7 @@
 // Where everyone and everything is at one moment, and so what is solid.
 import ./audience { Opinion, Spectator }
 import ./park { Park, Square }
+import ./place { Place }
 import ./props { Kind, Prop }
 import ./stroll { Stroll }
 
@@ -93,7 +94,7 @@ pub fn Scene.has_dog_at(self, square: Square) -> Bool {
 }
 
 pub fn Scene.has_stroller_at(self, square: Square) -> Bool {
-  @has_dog_at(square) or @spectators.any(spectator => spectator.stroll.square() == square)
+  @has_dog_at(square) or @spectators.any(spectator => spectator.place.square == square)
 }
 
 pub fn Scene.is_blocked(self, square: Square) -> Bool {
@@ -114,7 +115,7 @@ pub spec fn Scene.has_somebody_inside(self, prop: Prop) -> Bool {
 pub spec fn Scene.has_body_at(self, square: Square) -> Bool {
   (@mime.square == square and not @mime.is_high)
     or (@dog is some(dog) and dog.square() == square)
-    or any spectator in @spectators { spectator.stroll.square() == square }
+    or any spectator in @spectators { spectator.place.square == square }
 }
 
 // Says whether she can see somebody inside the prop.
@@ -126,7 +127,7 @@ pub spec fn Scene.is_exposed_to(self, spectator: Spectator, prop: Prop) -> Bool 
 pub fn Scene.bodies(self) -> List<Square> {
   claim every square: Square { result.has(square) == @has_body_at(square) }
 
-  var squares = @spectators.map(spectator => spectator.stroll.square())
+  var squares = @spectators.map(spectator => spectator.place.square)
   if @dog is some(dog) { squares.push(dog.square()) }
   if not @mime.is_high { squares.push(@mime.square) }
   squares
@@ -173,16 +174,12 @@ pub fn Scene.add_prop(edit self, take prop: Prop) {
 pub spec fn Scene.next_stroll(self, index: Int) -> Stroll {
   require 0 <= index < @spectators.size
 
-  spectator = @spectators[index]
-  next = spectator.stroll.stepped() else return spectator.stroll.turned_round()
+  walk = @spectators[index].place.stroll
+  next = walk.stepped() else return walk.turned_round()
   square = next.route[next.at]
-  if @mime.square == square and not @mime.is_high { return spectator.stroll }
+  if @mime.square == square and not @mime.is_high { return walk }
 
-  if @is_clear(square) and @bears_spectator(index, square) {
-    next
-  } else {
-    spectator.stroll.turned_round()
-  }
+  if @is_clear(square) and @bears_spectator(index, square) { next } else { walk.turned_round() }
 }
 
 pub spec fn Scene.bears_spectator(self, index: Int, square: Square) -> Bool {
@@ -213,13 +210,15 @@ pub spec fn Scene.is_clear(self, square: Square) -> Bool {
 pub spec fn Scene.has_strolled_from(self, earlier: Scene) -> Bool {
   @dog == earlier.dog.map(dog => earlier.next_bound(earlier.next_bound(dog)))
     and @spectators.size == earlier.spectators.size
-    and every index, spectator in @spectators { spectator.stroll == earlier.next_stroll(index) }
+    and every index, spectator in @spectators {
+      spectator.place == Place(earlier.next_stroll(index))
+    }
 }
 
-pub spec fn Scene.has_same_strolls(self, other: Scene) -> Bool {
+pub spec fn Scene.has_same_places(self, other: Scene) -> Bool {
   @dog == other.dog
     and @spectators.size == other.spectators.size
-    and every index, spectator in @spectators { spectator.stroll == other.spectators[index].stroll }
+    and every index, spectator in @spectators { spectator.place == other.spectators[index].place }
 }
 
 // Everyone moves at once, so each is stopped by what was solid before anyone moved.
@@ -242,7 +241,7 @@ pub fn Scene.stroll(edit self) {
 }
 
 pub fn Scene.look_around(edit self) {
-  claim @has_same_strolls(old self) and @bodies() == (old self).bodies()
+  claim @has_same_places(old self) and @bodies() == (old self).bodies()
   claim @is_everyone_outside_solids()
   claim every index, witness in old @spectators {
     every id, prop in @props {
@@ -267,11 +266,11 @@ fn Scene.after_bound(self, dog: Stroll) -> Stroll {
 
 // A spectator waits politely while the mime is in her way.
 fn Scene.strolled(self, spectator: Spectator) -> Spectator {
-  if not @mime.is_high and spectator.stroll.ahead() == some(@mime.square) { return spectator }
-  stroll = spectator.stroll.advanced(
+  if not @mime.is_high and spectator.place.stroll.ahead() == some(@mime.square) { return spectator }
+  place = spectator.place.strolled(
     square => @has_footing_for(spectator, square) and not @is_blocked(square)
   )
-  Spectator { ..spectator, stroll }
+  Spectator { ..spectator, place }
 }
 
 // She only trusts a plank that she believes in herself, so it's solid for as long as she's on it.

@@ -29,7 +29,7 @@ pub fn shortest_win(start: Game, is_allowed: fn(Game) -> Bool) -> List<Action>? 
 fn is_last_prop_useless(scene: Scene) -> Bool {
   id = scene.props.size - 1
   square = scene.props[id].squares[0]
-  is_on_route = scene.spectators.any(spectator => spectator.stroll.route.has(square))
+  is_on_route = scene.spectators.any(spectator => spectator.place.stroll.route.has(square))
     or (scene.dog is some(dog) and dog.route.has(square))
   not scene.has_believer(id) or (scene.props[id].kind is :wall and not is_on_route)
 }
@@ -55,7 +55,7 @@ fn position(current: Game) -> List<u8> {
     if scene.mime.is_high { 1 } else { 0 },
   ]
   if scene.dog is some(dog) { key.push(progress(dog)) }
-  for spectator in scene.spectators { key.push(progress(spectator.stroll)) }
+  for spectator in scene.spectators { key.push(progress(spectator.place.stroll)) }
 
   // The order in which the props were made doesn't matter.
   var entries = List<List<u8>>()
