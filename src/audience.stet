@@ -68,6 +68,10 @@ pub fn Spectator.after_performance(self, park: Park, mime: Square, prop: Prop) -
   next
 }
 
+pub fn Spectator.after_beckon(self, park: Park, mime: Square) -> Spectator {
+  if @sees(park, mime) { Spectator { ..self, place: @place.beckoned() } } else { self }
+}
+
 // Says whether she can see one of these bodies inside the prop.
 pub fn Spectator.catches(self, park: Park, prop: Prop, bodies: [Square]) -> Bool {
   claim result

@@ -5,7 +5,7 @@ import ./park { Direction, Square }
 import ./props { Kind, Prop }
 import ./scene { Mime, Scene }
 
-pub type Action = wait | walk(Direction) | perform(Kind, Direction)
+pub type Action = wait | walk(Direction) | perform(Kind, Direction) | beckon
 
 // Why an action can't be taken. No time passes.
 pub type Refusal =
@@ -16,6 +16,7 @@ pub type Refusal =
   | too_high
   | occupied
   | none_left(Kind)
+  | no_beckons
   | wrong_height(Kind)
   | no_fit(Kind)
   | overlap
@@ -27,6 +28,8 @@ pub type Game {
   pub readonly scene: Scene,
   // The props that he has yet to mime.
   pub readonly repertoire: List<Kind>,
+  // How many more times he can beckon.
+  pub readonly beckons: Size,
   pub readonly turns: Size = 0,
   pub readonly outcome: Outcome = :playing,
 }
@@ -37,10 +40,10 @@ pub type Game {
   // The mime has fallen exactly when there's nothing real or solid under him.
   claim (@outcome is :fell) == not @scene.would_bear(@scene.mime)
 
-pub fn Game.new(take scene: Scene, take repertoire: List<Kind>) -> Game {
+pub fn Game.new(take scene: Scene, take repertoire: List<Kind>, beckons: Size = 0) -> Game {
   require scene.props.is_empty() and scene.is_mime_supported()
 
-  Game { scene, repertoire }
+  Game { scene, repertoire, beckons }
 }
 
 // Returns the game as it will be one turn from now. The mime acts, then everyone else moves,
@@ -48,6 +51,11 @@ pub fn Game.new(take scene: Scene, take repertoire: List<Kind>) -> Game {
 pub fn Game.after(self, action: Action) -> Game {
   claim never panics except [out_of_turns]
   claim if action is :wait { succeeds == (@outcome is :playing) }
+  claim if action is :beckon { succeeds == (@outcome is :playing and @beckons > 0) }
+  claim if succeeds {
+    result.beckons == if action is :beckon { @beckons - 1 } else { @beckons }
+  }
+
   claim if action is :walk(direction) {
     succeeds == (@outcome is :playing and landing(@scene, direction) is not none)
   }
@@ -129,6 +137,9 @@ pub fn Game.after(self, action: Action) -> Game {
     repertoire.remove(repertoire.find(kind) else fail Refusal.none_left(kind))
   }
 
+  var beckons = @beckons
+  if action is :beckon { beckons = Size.of(beckons - 1) else fail Refusal.no_beckons }
+
   var scene = @mid_turn(action)
   spec middle = scene
   spec newest = @scene.props.size
@@ -144,19 +155,32 @@ pub fn Game.after(self, action: Action) -> Game {
   }
 
   scene.look_around()
-  Game { outcome: judge(scene), scene, repertoire, turns: Size.of(@turns + 1) else out_of_turns() }
+  turns = Size.of(@turns + 1) else out_of_turns()
+  Game { outcome: judge(scene), scene, repertoire, beckons, turns }
 }
 
 fn out_of_turns() -> never { panic("an act has lasted for 2^56 turns") }
 
 // Returns the scene when the mime has acted, and nobody else has yet.
 pub fn Game.mid_turn(self, action: Action) -> Scene {
-  claim if succeeds {
-    result.park == @scene.park and result.has_same_places(@scene)
+  claim if succeeds { result.park == @scene.park and result.dog == @scene.dog }
+  claim if succeeds and action is not :beckon { result.has_same_places(@scene) }
+  claim if succeeds and action is :wait | :walk(_) {
+    result.props == @scene.props and result.spectators == @scene.spectators
   }
 
-  claim if succeeds and action is not :perform(_, _) {
-    result.props == @scene.props and result.spectators == @scene.spectators
+  // Whoever sees him beckon has six turns to follow, whatever she had. Nothing else changes.
+  claim if succeeds and action is :beckon {
+    result.props == @scene.props
+      and result.spectators.size == @scene.spectators.size
+      and every index, witness in @scene.spectators {
+        later = result.spectators[index]
+        saw_it = witness.sees(@scene.park, @scene.mime.square)
+        later.person == witness.person
+          and later.opinions == witness.opinions
+          and later.place.is_where(witness.place)
+          and later.place.turns_to_follow == if saw_it { 6 } else { witness.place.turns_to_follow }
+      }
   }
 
   claim if succeeds and action is :perform(kind, direction) {
@@ -180,6 +204,7 @@ pub fn Game.mid_turn(self, action: Action) -> Scene {
     :wait => {}
     :walk(direction) => scene.move_mime(@destination(direction))
     :perform(kind, direction) => scene.add_prop(@placement(kind, direction))
+    :beckon => scene.beckon()
   }
 
   scene

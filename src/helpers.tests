@@ -20,13 +20,15 @@ pub fn park_with(corner: [Str]) -> Park {
   Park(lines.join("\n"))
 }
 
-// The mime has three of every prop.
+// The mime has three of every prop, and three beckons unless the test says otherwise.
 pub fn game_with(
   corner: [Str],
   take spectators: List<Spectator> = [],
   take dog: Stroll? = none,
+  beckons: Size = 3,
 ) -> Game {
-  Game(Scene(park_with(corner), spectators, dog), Kind.all.flat_map(kind => List.filled(3, kind)))
+  repertoire = Kind.all.flat_map(kind => List.filled(3, kind))
+  Game(Scene(park_with(corner), spectators, dog), repertoire, beckons)
 }
 
 table direction_for(symbol: Char) -> Direction? {
@@ -37,7 +39,8 @@ table direction_for(symbol: Char) -> Direction? {
   else => none
 }
 
-// In a script, ^, v, < and > walk, and a dot waits. A prop's key and then a direction mimes it.
+// In a script, ^, v, < and > walk, a dot waits and f beckons. A prop's key and then a direction
+// mimes it.
 pub fn actions(script: Str) -> List<Action> {
   var list = List<Action>()
   var chosen: Kind? = none
@@ -48,6 +51,8 @@ pub fn actions(script: Str) -> List<Action> {
       )
     } else if symbol == '.' {
       list.push(:wait)
+    } else if symbol == 'f' {
+      list.push(:beckon)
     } else {
       chosen = Kind.all.first_where(kind => kind.key == symbol) else panic("a script has a typo")
     }

@@ -40,6 +40,7 @@ fn refusal(reason: Refusal) -> Text {
     :wrong_height(_) => "From up here you can only mime a rope."
     :occupied => "Somebody is standing there."
     :none_left(kind) => "You have no {kind.name} left to mime in this act."
+    :no_beckons => "You have no beckons left in this act."
     :no_fit(kind) => "Not there. {kind.rule}"
     :overlap => "You've already mimed something there."
   }

@@ -1,6 +1,6 @@
 // Where everyone and everything is at one moment, and so what is solid.
 import ./audience { Opinion, Spectator }
-import ./park { Park, Square }
+import ./park { Direction, Park, Square }
 import ./place { Place }
 import ./props { Kind, Prop }
 import ./stroll { Stroll }
@@ -169,8 +169,57 @@ pub fn Scene.add_prop(edit self, take prop: Prop) {
   @props.push(prop)
 }
 
-// She waits for the mime, and turns round unless there's a clear way over grass, or over a plank
-// that she believes in.
+pub fn Scene.beckon(edit self) {
+  @spectators = @spectators.map(spectator => spectator.after_beckon(@park, @mime.square))
+}
+
+// Says whether `later` is where her next move takes her.
+pub spec fn Scene.is_next_place(self, index: Int, later: Place) -> Bool {
+  require 0 <= index < @spectators.size
+
+  now = @spectators[index].place
+  if now.turns_to_follow > 0 and @spectators[index].sees(@park, @mime.square) {
+    return later.turns_to_follow == now.turns_to_follow - 1
+      and later.square == @next_following(index)
+      and later.has_way_back_after_step_from(now)
+  }
+
+  later.turns_to_follow == 0
+    and if now.way_back.last() is some(square) {
+      if @is_clear(square) and (@mime.square != square or @mime.is_high) {
+        later.stroll == now.stroll and later.way_back + [later.square] == now.way_back
+      } else {
+        later.is_where(now)
+      }
+    } else {
+      later.stroll == @next_stroll(index) and later.way_back.is_empty()
+    }
+}
+
+// She goes left or right if she can, unless he's farther up or down and she can go that way.
+pub spec fn Scene.next_following(self, index: Int) -> Square {
+  require 0 <= index < @spectators.size
+
+  (here, him) = (@spectators[index].place.square, @mime.square)
+  (wide, tall) = ((him.x - here.x).abs(), (him.y - here.y).abs())
+  if wide + tall <= 1 { return here }
+
+  sideways = @open_step(index, if him.x < here.x { :left } else { :right })
+  upright = @open_step(index, if him.y < here.y { :up } else { :down })
+  if tall > wide and upright is some(square) { return square }
+  if wide > 0 and sideways is some(square) { return square }
+  if tall > 0 and upright is some(square) { square } else { here }
+}
+
+spec fn Scene.open_step(self, index: Int, direction: Direction) -> Square? {
+  require 0 <= index < @spectators.size
+
+  square = try @spectators[index].place.square.away(direction, 1)
+  if @is_clear(square) and @bears_spectator(index, square) { square } else { none }
+}
+
+// On her path she waits for the mime, and turns round unless there's a clear way over grass, or
+// over a plank that she believes in.
 pub spec fn Scene.next_stroll(self, index: Int) -> Stroll {
   require 0 <= index < @spectators.size
 
@@ -210,9 +259,7 @@ pub spec fn Scene.is_clear(self, square: Square) -> Bool {
 pub spec fn Scene.has_strolled_from(self, earlier: Scene) -> Bool {
   @dog == earlier.dog.map(dog => earlier.next_bound(earlier.next_bound(dog)))
     and @spectators.size == earlier.spectators.size
-    and every index, spectator in @spectators {
-      spectator.place == Place(earlier.next_stroll(index))
-    }
+    and every index, spectator in @spectators { earlier.is_next_place(index, spectator.place) }
 }
 
 pub spec fn Scene.has_same_places(self, other: Scene) -> Bool {
@@ -237,7 +284,8 @@ pub fn Scene.stroll(edit self) {
   }
 
   @dog = @dog.map(dog => @after_bound(@after_bound(dog)))
-  @spectators = @spectators.map(spectator => @strolled(spectator))
+  @spectators =
+    @spectators.map(spectator => Spectator { ..spectator, place: @next_place(spectator) })
 }
 
 pub fn Scene.look_around(edit self) {
@@ -264,13 +312,44 @@ fn Scene.after_bound(self, dog: Stroll) -> Stroll {
   dog.advanced(square => @park.ground_at(square) is :grass and not @is_blocked(square))
 }
 
-// A spectator waits politely while the mime is in her way.
-fn Scene.strolled(self, spectator: Spectator) -> Spectator {
-  if not @mime.is_high and spectator.place.stroll.ahead() == some(@mime.square) { return spectator }
-  place = spectator.place.strolled(
-    square => @has_footing_for(spectator, square) and not @is_blocked(square)
-  )
-  Spectator { ..spectator, place }
+// She follows the mime, or else goes back to her path, or else strolls along it. She waits politely
+// while he's in her way.
+fn Scene.next_place(self, spectator: Spectator) -> Place {
+  if spectator.place.turns_to_follow > 0 and spectator.sees(@park, @mime.square) {
+    return spectator.place.followed_to(@step_towards_mime(spectator))
+  }
+
+  place = spectator.place.given_up()
+  if place.way_back.last() is some(square) {
+    return if @mime == (Mime { square }) or @is_blocked(square) { place } else { place.retraced() }
+  }
+
+  if not @mime.is_high and place.stroll.ahead() == some(@mime.square) { return place }
+  place.strolled(square => @is_open_to(spectator, square))
+}
+
+// Returns her own square if she stands still, as she does once she's beside him or beneath him.
+fn Scene.step_towards_mime(self, spectator: Spectator) -> Square {
+  here = spectator.place.square
+  if here.distance_to(@mime.square) <= 1 { return here }
+
+  (dx, dy) = (@mime.square.x - here.x, @mime.square.y - here.y)
+  across = Square { ..here, x: here.x + dx.sign() }
+  along = Square { ..here, y: here.y + dy.sign() }
+  (first, second) = if dx.abs() >= dy.abs() { (across, along) } else { (along, across) }
+
+  // If she's in line with him, the second is her own square.
+  if @is_open_to(spectator, first) {
+    first
+  } else if @is_open_to(spectator, second) {
+    second
+  } else {
+    here
+  }
+}
+
+fn Scene.is_open_to(self, spectator: Spectator, square: Square) -> Bool {
+  @has_footing_for(spectator, square) and not @is_blocked(square)
 }
 
 // She only trusts a plank that she believes in herself, so it's solid for as long as she's on it.
