@@ -1,6 +1,6 @@
 // Plays at random in a crowded park, the acts and random parks, and checks each turn against the
 // rules in NOTES.md. The checks only read the game's fields, and have their own idea of sight,
-// solidity and strolling.
+// solidity, strolling and following.
 import random
 import ./acts
 import ./audience { Opinion, Person, Spectator }
@@ -112,12 +112,7 @@ fn barriers(before: Scene, now: Scene) -> List<Square> {
   squares
 }
 
-fn expected_phase(before: Scene, now: Scene, index: Size) -> Int {
-  who = before.spectators[index]
-  (route, phase) = (who.place.stroll.route, phase_of(who.place.stroll))
-  ahead = square_at(route, next_phase(route, phase, _ => true))
-  if ahead == now.mime.square and not now.mime.is_high { return phase }
-
+fn can_walk_on(before: Scene, now: Scene, index: Size, square: Square) -> Bool {
   var trusted = List<Square>()
   for id, prop in now.props {
     if prop.kind is :plank and expected_opinion(before, now, index, id) is :believes {
@@ -125,10 +120,70 @@ fn expected_phase(before: Scene, now: Scene, index: Size) -> Int {
     }
   }
 
-  next_phase(route, phase, square => {
-    (now.park.ground_at(square) is :grass or trusted.has(square))
-      and not barriers(before, now).has(square)
-  })
+  (now.park.ground_at(square) is :grass or trusted.has(square))
+    and not barriers(before, now).has(square)
+}
+
+fn expected_phase(before: Scene, now: Scene, index: Size) -> Int {
+  who = before.spectators[index]
+  (route, phase) = (who.place.stroll.route, phase_of(who.place.stroll))
+  ahead = square_at(route, next_phase(route, phase, _ => true))
+  if ahead == now.mime.square and not now.mime.is_high { return phase }
+
+  next_phase(route, phase, square => can_walk_on(before, now, index, square))
+}
+
+// `trail` runs from where she left her path to where she is, and has both.
+type Progress { phase: Int, trail: List<Square>, turns_left: Int }
+
+fn progress_of(who: Spectator) -> Progress {
+  Progress {
+    phase: phase_of(who.place.stroll),
+    trail: who.place.way_back + [who.place.square],
+    turns_left: who.place.turns_to_follow,
+  }
+}
+
+fn steps_between(a: Square, b: Square) -> Int { (a.x - b.x).abs() + (a.y - b.y).abs() }
+
+// Of the steps that she can take and that bring her nearer, she prefers the one that has farther to
+// go, and then left or right.
+fn expected_step(before: Scene, now: Scene, index: Size) -> Square? {
+  (here, him) = (before.spectators[index].place.square, now.mime.square)
+  if steps_between(here, him) <= 1 { return none }
+
+  Direction.all
+    .filter_map(direction => here.neighbor(direction))
+    .filter(square => steps_between(square, him) < steps_between(here, him))
+    .filter(square => can_walk_on(before, now, index, square))
+    .max_by(square => if square.y == here.y {
+      ((him.x - here.x).abs(), 1)
+    } else {
+      ((him.y - here.y).abs(), 0)
+    })
+}
+
+fn expected_progress(before: Scene, action: Action, now: Scene, index: Size) -> Progress {
+  who = before.spectators[index]
+  var next = progress_of(who)
+  if action is :beckon and can_see(before, who, before.mime.square) { next.turns_left = 6 }
+  if not can_see(before, who, now.mime.square) { next.turns_left = 0 }
+
+  if next.turns_left > 0 {
+    next.turns_left -= 1
+    if expected_step(before, now, index) is some(square) {
+      while next.trail.has(square) { _ = next.trail.pop() }
+      next.trail.push(square)
+    }
+  } else if next.trail is [.., square, _] {
+    is_mime_there = square == now.mime.square and not now.mime.is_high
+    if not is_mime_there and not barriers(before, now).has(square) { _ = next.trail.pop() }
+  } else {
+    next.phase = expected_phase(before, now, index)
+    next.trail = [square_at(who.place.stroll.route, next.phase)]
+  }
+
+  next
 }
 
 fn expected_dog_phase(before: Scene, now: Scene, dog: Stroll) -> Int {
@@ -169,14 +224,15 @@ fn expected_outcome(now: Scene) -> Outcome {
   if has_hat(now) { :won } else { :playing }
 }
 
-fn check_strolls(before: Scene, now: Scene) {
+fn check_strolls(before: Scene, action: Action, now: Scene) {
   // Nobody else moves once he has stepped onto the hat, or onto nothing.
   is_over = has_hat(now) or not is_borne(before, now.mime)
   for index, was in before.spectators {
-    walk = now.spectators[index].place.stroll
-    expect walk.route == was.place.stroll.route
-    expect phase_of(walk)
-      == if is_over { phase_of(was.place.stroll) } else { expected_phase(before, now, index) }
+    who = now.spectators[index]
+    expect who.place.stroll.route == was.place.stroll.route
+    expect progress_of(who)
+      == if is_over { progress_of(was) } else { expected_progress(before, action, now, index) }
+    expect steps_between(was.place.square, who.place.square) <= 1
   }
 
   expect now.dog?.route == before.dog?.route
@@ -188,7 +244,8 @@ fn check_strolls(before: Scene, now: Scene) {
 
 fn check_turn(before: Game, action: Action, after: Game) {
   now = after.scene
-  check_strolls(before.scene, now)
+  check_strolls(before.scene, action, now)
+  expect after.beckons == before.beckons - if action is :beckon { 1 } else { 0 }
   for id, prop in now.props {
     expect now.is_solid(id) == is_held_up(now, id)
     if prop.kind is :wall | :stairs and is_held_up(now, id) {
@@ -212,7 +269,9 @@ fn check_turn(before: Game, action: Action, after: Game) {
   }
 }
 
-fn random_action(edit rng: random.Rng) -> Action {
+fn random_action(current: Game, edit rng: random.Rng) -> Action {
+  if current.beckons > 0 and rng.below(16) == 0 { return :beckon }
+
   direction = Direction.all[rng.below(4)]
   match rng.below(10) {
     0 | 1 => :perform(Kind.all[rng.below(4)], direction)
@@ -231,16 +290,50 @@ type Tally {
   // The falls that came of standing still.
   falls: Int = 0,
   steps_on_planks: Int = 0,
+  detours: Map<Detour, Int> = Map(),
+}
+
+type Detour =
+  | gave_up
+  | cut_short
+  | kept_waiting
+  | beckoned_again
+  | over_water
+  | beneath_him
+  | doubted
+
+fn Tally.count_detours(edit self, before: Scene, action: Action, now: Scene) {
+  for index, was in before.spectators {
+    if was.place.way_back.is_empty() { continue }
+
+    who = now.spectators[index]
+    (from, to) = (was.place, who.place)
+    for detour in Detour.all {
+      has_happened = match detour {
+        :gave_up => from.turns_to_follow > 1 and to.turns_to_follow == 0
+        :cut_short => to.turns_to_follow > 0 and to.way_back.size < from.way_back.size
+        :kept_waiting => from.turns_to_follow == 0 and to == from
+        :beckoned_again => action is :beckon and to.turns_to_follow == 5
+        :over_water => now.park.ground_at(to.square) is :water
+        :beneath_him => to.square == now.mime.square
+        :doubted =>
+          was.opinions.count(it => it is :doubts) < who.opinions.count(it => it is :doubts)
+      }
+
+      if has_happened { @detours.increment(detour) }
+    }
+  }
 }
 
 // Takes back any turn that ends the act, so as to go on playing.
 fn Tally.play(edit self, start: Game, tries: Int, edit rng: random.Rng) {
   var current = start
   for _ in 0..tries {
-    action = random_action(edit rng)
+    action = random_action(current, edit rng)
     next = current.after(action) catch _ { continue }
     check_turn(current, action, next)
     @outcomes.add(next.outcome)
+    @count_detours(current.scene, action, next.scene)
     if next.outcome is :fell and action is :wait { @falls += 1 }
     @steps_on_planks += next.scene.spectators.count(
       who => next.scene.park.ground_at(who.place.square) is :water
@@ -299,7 +392,7 @@ fn random_corners(start: (Int, Int), edit rng: random.Rng) -> List<(Int, Int)> {
 }
 
 // Has Ada, Ben and Cleo, and usually the dog.
-fn random_park(edit rng: random.Rng) -> Game {
+fn random_park(beckons: Size, edit rng: random.Rng) -> Game {
   var places =
     List.filled_by(random_columns * random_rows, at => (at % random_columns, at / random_columns))
   rng.shuffle(edit places)
@@ -322,21 +415,30 @@ fn random_park(edit rng: random.Rng) -> Game {
     spectators.push(Spectator(person, random_corners(places[3 + index], edit rng)))
   }
 
-  game_with(lines.map(line => line[..]), spectators, dog)
+  game_with(lines.map(line => line[..]), spectators, dog, beckons)
 }
 
 test "random play keeps the rules in random parks" {
   var tally = Tally {}, rng = random.new(0)
-  for _ in 0..1500 { tally.play(random_park(edit rng), 150, edit rng) }
+  for _ in 0..1500 { tally.play(random_park(0, edit rng), 150, edit rng) }
 
   expect tally.outcomes.size == Outcome.all.size and tally.kinds_made.size == Kind.all.size
   expect tally.doubting_cleos >= 20 and tally.falls >= 20 and tally.steps_on_planks >= 20
 }
 
+test "random play keeps the rules in random parks, with beckons" {
+  set_time_limit(120s)
+  var tally = Tally {}, rng = random.new(0)
+  for _ in 0..1500 { tally.play(random_park(9, edit rng), 150, edit rng) }
+
+  expect tally.falls >= 20
+  for detour in Detour.all { expect (tally.detours.get(detour) else 0) >= 10 }
+}
+
 // `stet test --for` gives this one new seeds.
 test "random play keeps the rules in a park of any seed" (seed: Int) {
   var tally = Tally {}, rng = random.new(seed)
-  tally.play(random_park(edit rng), 150, edit rng)
+  tally.play(random_park(rng.below(10), edit rng), 150, edit rng)
 }
 
 test "sight agrees with the plain version between every two squares" {
