@@ -52,6 +52,16 @@ test "once she has lost sight of him, she doesn't follow again" {
   expect now.spectators[0].sees(now.park, now.mime.square)
 }
 
+test "the mime falls when his follower has gone back and strolled on" {
+  river = ".....~~~"
+  start = game_with(
+    [river, river, "....@~~~", river, river, river, river, ".....~~~..........h"],
+    [Spectator(:ben, [(2, 2), (0, 2)])],
+  )
+  expect course(start, "p>f>.......") == "1,2 2,2 3,2 4,2 4,2 4,2 4,2 3,2 2,2 1,2"
+  expect played(start, "p>f>.......").outcome is :fell
+}
+
 fn with_ada_seated() -> Game { game_with(["", "", "....@"], [Spectator(:ada, [(0, 2)])]) }
 
 test "a loop is left out of her way back" {

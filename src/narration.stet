@@ -15,17 +15,17 @@ pub const rules = """
            loses faith in that prop for good.
   PEOPLE   They follow their dotted paths, turn round at anything solid, and
            wait if you're in the way. They cross planks that they believe in.
+  BECKONS  Whoever sees you beckon follows you for six turns, or until she loses
+           sight of you. Then she retraces her steps (○) and strolls on.
   THE DOG  It runs two squares a turn along its tracks, and believes in nothing.
   FALLING  A red banner means that your support goes next turn if you stay put.
            A move that ends in a fall isn't played until you press Enter.
 
-  arrows or h j k l   walk            space   wait a turn
-  p, then an arrow    mime a plank    u       take back a turn
-  w, then an arrow    mime a wall     a       start the act again
-  s, then an arrow    mime stairs     n, b    next act, or back one
-  r, then an arrow    mime a rope     q       quit
-
-  Press ? or Esc to go back to the park.
+  arrows or h j k l  walk            f      beckon               n  next act
+  p, then an arrow   mime a plank    space  wait a turn          b  back an act
+  w, then an arrow   mime a wall     u      take back a turn     q  quit
+  s, then an arrow   mime stairs     a      start the act again
+  r, then an arrow   mime a rope     ?      go back to the park, as Esc does
   """
 
 fn refusal(reason: Refusal) -> Text {
@@ -125,6 +125,13 @@ fn reception(now: Scene, id: Size) -> Text {
   "{names_of(witnesses)} saw you make {prop_name(now, id)}."
 }
 
+// He stands still to beckon, so this is the scene before that turn.
+fn answer_to_beckon(before: Scene) -> Text {
+  witnesses = before.spectators.filter(spectator => spectator.sees(before.park, before.mime.square))
+  if witnesses.is_empty() { return "Nobody saw you beckon. Press u to take it back." }
+  "{names_of(witnesses)} saw you beckon."
+}
+
 fn intruder(now: Scene, id: Size) -> Str {
   square = now.props[id].squares[0]
   if now.mime.square == square {
@@ -136,8 +143,8 @@ fn intruder(now: Scene, id: Size) -> Str {
   }
 }
 
-// One line on whether a spectator can see the mime, and what she thinks of each prop that she
-// knows.
+// One line on whether a spectator can see the mime, whether she's following him or going back, and
+// what she thinks of each prop that she knows.
 pub fn state_of_mind(now: Scene, spectator: Spectator) -> Text {
   var held = List<Text>(), remembered = List<Text>(), doubted = List<Text>()
   for id, opinion in spectator.opinions {
@@ -156,6 +163,12 @@ pub fn state_of_mind(now: Scene, spectator: Spectator) -> Text {
   }
 
   if clauses.is_empty() { clauses.push("has seen nothing made") }
+  if spectator.place.turns_to_follow > 0 {
+    clauses.insert(0, "follows ({spectator.place.turns_to_follow})")
+  } else if not spectator.place.way_back.is_empty() {
+    clauses.insert(0, "going back")
+  }
+
   attention = if spectator.sees(now.park, now.mime.square) { "sees you" } else { "" }
   "{spectator.person.title.pad_end(5)}{attention.pad_end(10)}{clauses.join("; ")}"
 }
@@ -169,10 +182,10 @@ pub fn message(state: App) -> Text {
 
   match state.prompt {
     :ready | :reading_rules => {
-      lines = if state.previous() is some(before) {
-        news(before.scene, state.game.scene)
-      } else {
-        []
+      var lines = List<Text>()
+      if state.previous() is some(before) {
+        if state.game.beckons < before.beckons { lines.push(answer_to_beckon(before.scene)) }
+        lines.append(news(before.scene, state.game.scene))
       }
 
       is_quiet = lines.is_empty() and not state.game.is_about_to_fall()

@@ -67,6 +67,7 @@ test "whatever is said below the park is on the smallest screen in full" {
       var state = copy found, session = ui.Session.new((80, 24))
       frame =
         session.render((edit provider) => with ui.View = edit provider { view.show(edit state) })
+      expect not frame.text().contains("…")
       for text in words_for(state) {
         expect on_one_line(frame.text()).contains(on_one_line(text))
         longest = max(longest, text.char_count())

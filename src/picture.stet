@@ -1,8 +1,9 @@
 // Draws the park. Everything has a shape of its own, so the game can be played without color.
 import extra/tui { Color, Frame, Style }
-import ./audience { Person }
+import ./audience { Person, Spectator }
 import ./game { Game }
 import ./park { Direction, Ground, Square }
+import ./place { Place }
 import ./props { Kind }
 import ./scene { Scene }
 import ./stroll { Stroll }
@@ -76,13 +77,14 @@ pub fn draw(edit frame: Frame, current: Game, aim: Kind?) {
     if now.has_believer(id) { draw_prop(edit frame, now, id) }
   }
 
+  for spectator in now.spectators { draw_way_back(edit frame, now, spectator) }
   if aim is some(kind) { draw_choices(edit frame, current, kind) }
   if current.outcome is not :hat_stolen {
     paint(edit frame, now, now.park.hat, [" ▄▄ ", "▄██▄"], pink)
   }
 
   for spectator in now.spectators {
-    head = "({spectator.person.title.first_bytes(1)}){heading(spectator.place.stroll)}"
+    head = "({spectator.person.title.first_bytes(1)}){heading_of(spectator.place)}"
     paint(edit frame, now, spectator.place.square, [head, `/█\`], color_of(spectator.person))
   }
 
@@ -98,14 +100,21 @@ pub fn draw(edit frame: Frame, current: Game, aim: Kind?) {
 }
 
 // A person is narrower than a square, so that the edge of any prop there still shows.
-fn paint(edit frame: Frame, now: Scene, square: Square, sprite: Sprite, color: Color) {
+fn paint(
+  edit frame: Frame,
+  now: Scene,
+  square: Square,
+  sprite: Sprite,
+  color: Color,
+  indent: Size = 0,
+) {
   style = Style {
     color,
     background: background(now.park.ground_at(square), is_watched(now, square)),
   }
 
   for row, line in sprite {
-    frame.put(square.x * square_width, square.y * square_height + row, line, style)
+    frame.put(square.x * square_width + indent, square.y * square_height + row, line, style)
   }
 }
 
@@ -143,6 +152,13 @@ fn draw_prop(edit frame: Frame, now: Scene, id: Size) {
   paint(edit frame, now, prop.squares[0], ["{id + 1}", ""], color)
 }
 
+// The mark takes a single cell, so that it shows on a prop, a path or the dog's tracks.
+fn draw_way_back(edit frame: Frame, now: Scene, spectator: Spectator) {
+  for square in spectator.place.way_back {
+    paint(edit frame, now, square, ["○", ""], color_of(spectator.person), indent: 2)
+  }
+}
+
 fn draw_choices(edit frame: Frame, current: Game, kind: Kind) {
   for direction in Direction.all {
     prop = current.placement(kind, direction) catch _ { continue }
@@ -162,10 +178,17 @@ table arrow(direction: Direction) -> Str {
 }
 
 // The arrow is left out at the end of a route, where the next move is to turn round.
-fn heading(walk: Stroll) -> Str {
-  ahead = walk.ahead() else return ""
-  direction = Direction.all.first_where(way => walk.square().neighbor(way) == some(ahead))
-  arrow(direction else panic("a route's squares are next to each other"))
+fn heading(walk: Stroll) -> Str { arrow_between(walk.square(), walk.ahead() else return "") }
+
+// A follower has no arrow, since her next step depends on the mime's.
+fn heading_of(place: Place) -> Str {
+  if place.turns_to_follow > 0 { return "" }
+  arrow_between(place.square, place.way_back.last() else return heading(place.stroll))
+}
+
+fn arrow_between(from: Square, to: Square) -> Str {
+  direction = Direction.all.first_where(way => from.neighbor(way) == some(to))
+  arrow(direction else panic("nobody steps more than a square"))
 }
 
 fn dog_sprite(dog: Stroll) -> Sprite {

@@ -50,6 +50,7 @@ fn Player.press(edit self, key: Char) {
     'k' => @point(:up)
     'l' => @point(:right)
     ' ' => @ask(:wait)
+    'f' => @ask(:beckon)
     'p' => @pick(:plank)
     'w' => @pick(:wall)
     's' => @pick(:stairs)
@@ -131,6 +132,10 @@ fn check_picture(now: Scene, screen: Str, size: (Int, Int)) {
 
 fn check_square(now: Scene, square: Square, top: [Char], bottom: [Char]) {
   people = now.spectators.filter(who => who.place.square == square)
+  if not now.has_stroller_at(square) and square != now.mime.square and square != now.park.hat {
+    expect top.has('○') == now.spectators.any(who => who.place.way_back.has(square))
+  }
+
   if now.mime.square == square {
     expect bottom.has('≡')
   } else if now.has_dog_at(square) {
@@ -169,7 +174,7 @@ fn random_key(edit rng: random.Rng) -> Char {
   keys = (if rng.below(50) == 0 {
     "anb?x"
   } else {
-    "          hhjjkklllpwsr\r\r\ru\x7f\x1b"
+    "          hhjjkklllpwsrf\r\r\ru\x7f\x1b"
   }).char_list()
 
   keys[rng.below(keys.size)]

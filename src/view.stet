@@ -92,8 +92,9 @@ fn roster(now: Scene) {
 
 fn repertoire(app: App) {
   kinds = Kind.all.filter(kind => app.game.repertoire.has(kind))
-  entries =
+  var entries =
     kinds.map(kind => "[{kind.key}] {kind.name} ×{app.game.repertoire.count(left => left == kind)}")
+  if app.game.beckons > 0 { entries.push("[f] beckon ×{app.game.beckons}") }
   list = if entries.is_empty() { "nothing more" } else { entries.join("   ") }
   ui.label("You can mime: {list}", style: Style { bold: true })
 }
@@ -112,6 +113,7 @@ fn handle_keys(edit app: App) {
   if ui.is_pressed(:char('?')) { app.open_rules() }
   if ui.is_pressed(:escape) { app.cancel() }
   if ui.is_pressed(:char(' ')) { app.request(:wait) }
+  if ui.is_pressed(:char('f')) { app.request(:beckon) }
   if ui.is_pressed(:char('a')) { app.begin_act(0) }
   if ui.is_pressed(:char('n')) { app.begin_act(1) }
   if ui.is_pressed(:char('b')) { app.begin_act(-1) }

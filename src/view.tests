@@ -211,3 +211,95 @@ test "of two believers, only the one who can see the prop is said to hold it up"
   expect lines.any(line => line.starts_with("Ada") and line.ends_with("remembers stairs 1, rope 2"))
   expect lines.any(line => line.starts_with("Ben") and line.contains("holds up rope 2"))
 }
+
+// Returns her line in the roster, with single spaces.
+fn line_of(name: Str, screen: Str) -> Text {
+  line = screen.lines().first_where(row => row.trim().starts_with(name)) else panic("she has none")
+  line.words().list().join(" ")
+}
+
+test "her line says that she follows, and then that she's going back" {
+  start = game_with(["", "", "...@"], [Spectator(:ada, [(0, 4), (0, 0)])])
+  turns = each(1..=11)
+  state = if turns <= 5 {
+    "follows ({6 - turns}); "
+  } else if turns <= 9 {
+    "going back; "
+  } else {
+    ""
+  }
+
+  expect line_of("Ada", screen_from(start, "f" + ".".repeat(turns - 1)))
+    == "Ada sees you {state}has seen nothing made"
+}
+
+test "her way back is marked, and her arrow points along it once she has stopped following" {
+  start = game_with(["", "", "...@"], [Spectator(:ada, [(0, 4), (0, 0)])])
+  expect screen_from(start, "f....").count("○") == 4
+    and screen_from(start, "f....").contains("(A)\n")
+  expect screen_from(start, "f.....").contains("○ (A)←")
+  expect screen_from(start, "f......").count("○") == 3
+    and screen_from(start, "f......").contains("(A)↓")
+  expect screen_from(start, "f.........").count("○") == 0
+}
+
+fn with_ben_and_cleo_seated() -> Game {
+  game_with([".....@"], [Spectator(:ben, [(0, 0)]), Spectator(:cleo, [(11, 0)])], beckons: 1)
+}
+
+test "the screen says who saw a beckon, and how many are left" {
+  start = with_ben_and_cleo_seated()
+  expect screen_from(start, "f").contains("  Cleo saw you beckon.")
+  expect screen_from(start, "<f").contains("Nobody saw you beckon.")
+  expect screen_from(game_with(["@"], Person.all.map(person => Spectator(person, [(1, 1)]))), "f")
+    .contains("Ada, Ben and Cleo saw you beckon.")
+
+  few_props = Game(start.scene, [:plank], beckons: 2)
+  expect screen_from(few_props, "").contains("[p] plank ×1   [f] beckon ×2")
+  expect screen_from(few_props, "f").contains("[p] plank ×1   [f] beckon ×1")
+  expect not screen_from(few_props, "ff").contains("[f]") and not screen_after("").contains("[f]")
+}
+
+test "with no beckons left, f is refused and takes no turn" {
+  screen = screen_from(with_ben_and_cleo_seated(), "f<<<f")
+  expect screen.contains("You have no beckons left") and screen.contains("turn 4,")
+
+  for number in 1..=8 {
+    expect in_act(number, "f").contains("You have no beckons left")
+    expect in_act(number, "f").contains("turn 0,")
+  }
+}
+
+test "undo puts a follower back in her seat, and gives the beckon back" {
+  start = Game(with_ben_and_cleo_seated().scene, [], beckons: 1)
+  expect screen_from(start, "f<<<fuuuu") == screen_from(start, "")
+  expect screen_from(start, "f<<<fuuuuf") == screen_from(start, "f")
+}
+
+test "the banner is up just before a follower's return drops him, and names the cause" {
+  river = ".....~~~"
+  start = game_with(
+    [river, river, "....@~~~", river, river, river, river, ".....~~~..........h"],
+    [Spectator(:ben, [(2, 2), (0, 2)])],
+  )
+  for waits in 0..6 {
+    expect not screen_from(start, "p>f>" + ".".repeat(waits)).contains("WARNING")
+  }
+
+  banner = "WARNING: plank 1, held up by Ben, will fade next turn!"
+  expect screen_from(start, "p>f>......").contains(banner)
+  held = screen_from(start, "p>f>.......")
+  expect held.contains(banner) and held.contains("You would fall!")
+  expect screen_from(start, "p>f>.......\r").contains("Splash!")
+
+  // He can save himself by beckoning again.
+  expect not screen_from(start, "p>f>......f").contains("fall")
+}
+
+test "a beckon that would end in a fall is held back" {
+  // Cleo's first step towards the mime would put the tree between them.
+  start = game_with(["..#", "...@~"], [Spectator(:cleo, [(0, 0)])])
+  expect not screen_from(start, "p>>").contains("WARNING")
+  expect screen_from(start, "p>>f").contains("You would fall!")
+  expect screen_from(start, "p>>f\r").contains("Splash!")
+}
