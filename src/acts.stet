@@ -9,7 +9,7 @@ import ./stroll { Stroll }
 pub data Act { title: Text, hint: Text, par: Size, start: Game } where start.outcome is :playing
 
 pub fn all() -> List<Act> {
-  [plank(), wall(), stairs(), escort(), tightrope(), box(), relay(), spell()]
+  [plank(), wall(), stairs(), escort(), tightrope(), box(), relay(), spell(), follow()]
 }
 
 fn plank() -> Act {
@@ -181,5 +181,26 @@ fn spell() -> Act {
       + "find you standing inside it.",
     par: 26,
     start: Game(Scene(Park(map), [ben], dog), [:wall, :plank]),
+  }
+}
+
+fn follow() -> Act {
+  map = """
+    ##....##.....~~~~##
+    #.......#...~~~~~~#
+    #..........~~~...~~
+    .......@...~~~.h.~~
+    #..........~~~...~~
+    #..##.......~~~~~~~
+    #####...#....~~~~~#
+    ######.###....~~###
+    """
+  ada = Spectator(:ada, [(4, 4)])
+  Act {
+    title: "Follow Me",
+    hint: "Ada can't see the pond from her seat. Press f to beckon while she sees you, and "
+      + "she'll follow you for six turns. Then she goes back, so don't dawdle.",
+    par: 10,
+    start: Game(Scene(Park(map), [ada]), [:plank], beckons: 1),
   }
 }

@@ -1,4 +1,5 @@
-import ./helpers { played, solutions }
+import ./game { Action }
+import ./helpers { actions, played, solutions }
 import ./solver { shortest_win }
 
 test "every act can be won in par" {
@@ -11,16 +12,50 @@ test "every act can be won in par" {
 
 test "no act can be won under par" {
   set_time_limit(120s)
-  for act in all() {
-    expect shortest_win(act.start, _ => true)?.size == some(act.par)
-  }
+  act = each(all())
+  expect shortest_win(act.start, _ => true)?.size == some(act.par)
 }
 
 test "every act needs every prop in its repertoire" {
   set_time_limit(300s)
-  for act in all() {
-    for kind in Set.of(act.start.repertoire) {
-      expect shortest_win(act.start, current => current.repertoire.has(kind)) is none
+  act = each(all())
+  for kind in Set.of(act.start.repertoire) {
+    expect shortest_win(act.start, current => current.repertoire.has(kind)) is none
+  }
+}
+
+// The first eight acts have no beckons.
+const first_with_beckons = 8
+
+test "only the later acts give beckons, and they need every one" {
+  for index, act in all() {
+    expect (act.start.beckons > 0) == (index >= first_with_beckons)
+    expect shortest_win(act.start, current => current.beckons > 0) is none
+  }
+}
+
+fn wins(start: Game, moves: [Action]) -> Bool {
+  var current = start
+  for action in moves {
+    current = current.after(action) catch _ { return false }
+  }
+
+  current.outcome is :won
+}
+
+// Steps only pass the time if he could wait in place of one, and of a later one that undoes it.
+test "the acts with beckons are won in par with three waits at most, and no pacing" {
+  index = each(first_with_beckons..solutions.size)
+  (start, moves) = (all()[index].start, actions(solutions[index]))
+  expect wins(start, moves) and moves.count(action => action is :wait) <= 3
+  for later in 0..moves.size {
+    for earlier in 0..later {
+      (:walk(out), :walk(back)) = (moves[earlier], moves[later]) else continue
+      if out.dx != -back.dx or out.dy != -back.dy { continue }
+
+      var idler = copy moves
+      (idler[earlier], idler[later]) = (:wait, :wait)
+      expect not wins(start, idler)
     }
   }
 }
@@ -34,7 +69,7 @@ test "the relay needs both Ada and Ben to believe in the rope" {
   }) is none
 }
 
-test "the last act can't be won unless Ben loses faith" {
+test "the eighth act can't be won unless Ben loses faith" {
   expect shortest_win(
     spell().start,
     current => not current.scene.spectators[0].opinions.has(:doubts),

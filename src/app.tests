@@ -45,7 +45,7 @@ test "acts go round at both ends, and undo never leaves an act" {
   app.request(:wait)
   app.begin_act(-1)
   app.undo()
-  expect app.act().title == "Breaking the Spell" and app.game == app.act().start
+  expect app.act_index == solutions.size - 1 and app.game == app.act().start
 
   app.begin_act(1)
   expect app == App(acts.all())

@@ -77,6 +77,7 @@ pub const solutions: List<Text> = [
   "....w<^^w<v>p>>>>p>>>>>>>",
   "....<s>>>r>>>>>>>>>>>>>>>>",
   ".w<............<.>>>>>p>>>>>",
+  "f>>>p>>>>>>",
 ]
 
 // Returns the keys that a player types to play a script.

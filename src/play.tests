@@ -190,6 +190,7 @@ const near_falls: List<Text> = [
   "^.><>.p>>",
   "^>.s^^.",
   ".w<............<.>>>>>p>>......",
+  "f>>>p>>..",
 ]
 
 test "under random keys, each act and its warnings are just what they should be" {

@@ -73,12 +73,14 @@ test "the longest banner fits on the screen" {
 
 test "the whole game can be played from the keyboard" {
   screen = screen_after(solutions.map(script => keys_for(script)).join("\r"))
-  expect screen.contains("That's every hat in the park") and screen.contains("★★★★★★★★")
+  expect screen.contains("That's every hat in the park")
+    and screen.contains("★".repeat(solutions.size))
 }
 
 test "a win over par gets a lesser star" {
   screen = screen_after(" ".repeat(22) + keys_for(solutions[0]))
-  expect screen.contains("Bravo! You reached your hat in 36 turns.") and screen.contains("☆·······")
+  expect screen.contains("Bravo! You reached your hat in 36 turns.")
+    and screen.contains("☆" + "·".repeat(solutions.size - 1))
 }
 
 test "n, b and a choose the act" {
@@ -160,7 +162,7 @@ test "no keys make the mime fall, apart from Enter after a warning" (
     session.send_event(event)
     screen =
       session.render((edit provider) => with ui.View = edit provider { show(edit app) }).text()
-    if was_playing and app.game.outcome is :fell { expect was_warned and event is :key(:enter, _) }
+    expect (was_playing and app.game.outcome is :fell) == (was_warned and event is :key(:enter, _))
   }
 }
 

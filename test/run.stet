@@ -38,7 +38,7 @@ fn main() {
   wait_for(terminal, edit screen, "You reached your hat")
 
   // A long stay in the busiest act, where every turn is kept for undo.
-  terminal.add("bb".bytes)
+  terminal.add("nnnnnn".bytes)
   for round in 1..=50 {
     terminal.add(" ".repeat(100).bytes)
     wait_for(terminal, edit screen, "turn {round * 100},")
