@@ -9,7 +9,7 @@ import ./stroll { Stroll }
 pub data Act { title: Text, hint: Text, par: Size, start: Game } where start.outcome is :playing
 
 pub fn all() -> List<Act> {
-  [plank(), wall(), stairs(), escort(), tightrope(), box(), relay(), spell(), follow()]
+  [plank(), wall(), stairs(), escort(), tightrope(), box(), relay(), spell(), follow(), crossing()]
 }
 
 fn plank() -> Act {
@@ -202,5 +202,26 @@ fn follow() -> Act {
       + "she'll follow you for six turns. Then she goes back, so don't dawdle.",
     par: 10,
     start: Game(Scene(Park(map), [ada]), [:plank], beckons: 1),
+  }
+}
+
+fn crossing() -> Act {
+  map = """
+    ######~~~~#########
+    ####..~~~~#########
+    ###....~~~.#...####
+    ###...@~~~....^^###
+    ###....~~~....^H###
+    ####..~~~~.#...####
+    #####~~~~~~########
+    #####~~~~##########
+    """
+  ben = Spectator(:ben, [(6, 4)])
+  Act {
+    title: "The Crossing",
+    hint: "Ben will follow you over a plank that he believes in. But six turns isn't long, "
+      + "so save your beckon for as long as he can see you.",
+    par: 13,
+    start: Game(Scene(Park(map), [ben]), [:plank, :stairs], beckons: 1),
   }
 }

@@ -76,6 +76,13 @@ test "the eighth act can't be won unless Ben loses faith" {
   ) is none
 }
 
+test "the crossing can't be won unless Ben is led over the plank" {
+  set_time_limit(120s)
+  expect shortest_win(crossing().start, current => {
+    current.scene.spectators[0].place.square.x <= 9  // The river's far edge.
+  }) is none
+}
+
 // The proofs that no spectator walks on water, or into the mime, need her to start this way.
 test "routes stay clear of trees and terraces, and everyone starts on grass" {
   for act in all() {

@@ -78,6 +78,7 @@ pub const solutions: List<Text> = [
   "....<s>>>r>>>>>>>>>>>>>>>>",
   ".w<............<.>>>>>p>>>>>",
   "f>>>p>>>>>>",
+  "p>>>f>>>>s>>>v>",
 ]
 
 // Returns the keys that a player types to play a script.

@@ -191,6 +191,7 @@ const near_falls: List<Text> = [
   "^>.s^^.",
   ".w<............<.>>>>>p>>......",
   "f>>>p>>..",
+  "p>>>f>>>>s>>.",
 ]
 
 test "under random keys, each act and its warnings are just what they should be" {
@@ -200,13 +201,14 @@ test "under random keys, each act and its warnings are just what they should be"
   // The random keys follow on from every other point in the solution, or from a warning.
   solution = solutions[act]
   openings = List.filled_by(solution.size / 2 + 1, half => "{solution[..solution.size - 2 * half]}")
-    + List.filled(6, near_falls[act])
+    + List.filled(16, near_falls[act])
   var rng = random.new(act), warnings = 0, falls = 0
   for round, opening in openings {
     var trial = Trial([(80, 24), (81, 25), (120, 40)][round % 3])
     for key in ("n".repeat(act) + keys_for(opening)).chars { _ = trial.press(key) }
     for _ in 0..60 {
-      screen = trial.press(random_key(edit rng))
+      is_reckless = trial.player.mode is :held(_) and rng.below(4) == 0
+      screen = trial.press(if is_reckless { '\r' } else { random_key(edit rng) })
       if trial.player.act != act { continue }
       if screen.contains("WARNING") { warnings += 1 }
       if trial.player.game().outcome is :fell { falls += 1 }
