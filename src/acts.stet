@@ -9,7 +9,19 @@ import ./stroll { Stroll }
 pub data Act { title: Text, hint: Text, par: Size, start: Game } where start.outcome is :playing
 
 pub fn all() -> List<Act> {
-  [plank(), wall(), stairs(), escort(), tightrope(), box(), relay(), spell(), follow(), crossing()]
+  [
+    plank(),
+    wall(),
+    stairs(),
+    escort(),
+    tightrope(),
+    box(),
+    relay(),
+    spell(),
+    follow(),
+    crossing(),
+    aside(),
+  ]
 }
 
 fn plank() -> Act {
@@ -223,5 +235,28 @@ fn crossing() -> Act {
       + "so save your beckon for as long as he can see you.",
     par: 13,
     start: Game(Scene(Park(map), [ben]), [:plank, :stairs], beckons: 1),
+  }
+}
+
+fn aside() -> Act {
+  map = """
+    ######...........##
+    #~~~####@#######.##
+    ~~~~#....###~~~#.~#
+    ~~~~#...##.~~~~~.~~
+    #~~.....##.~~~..h~~
+    ##.........~~~~~~~~
+    ###......##~~~~~~~#
+    #########~~~~~~####
+    """
+  ada = Spectator(:ada, [(7, 4)])
+  ben = Spectator(:ben, [(7, 6)])
+  dog = Stroll([(6, 0), (16, 0), (16, 4)])
+  Act {
+    title: "The Aside",
+    hint: "Wall off that dog! Somebody has to stay and watch the wall, but everyone who sees "
+      + "you beckon will follow. Look at who sees you before you do.",
+    par: 20,
+    start: Game(Scene(Park(map), [ada, ben], dog), [:wall, :plank], beckons: 1),
   }
 }

@@ -83,6 +83,21 @@ test "the crossing can't be won unless Ben is led over the plank" {
   }) is none
 }
 
+test "the aside can't be won if Ada sees the beckon, since she leaves the wall" {
+  start = aside().start
+  expect shortest_win(start, current => {
+    // A follower has five turns left only just after she has seen a beckon.
+    (ada, ben) = (current.scene.spectators[0].place, current.scene.spectators[1].place)
+    ben.turns_to_follow < 5 or ada.turns_to_follow == 5
+  }) is none
+
+  // This is the solution, with the beckon a square too soon. The plank holds, but not the wall.
+  too_soon = played(start, "w^v<v<vv>>>f")
+  expect too_soon.scene.spectators.all(spectator => spectator.place.turns_to_follow == 5)
+  expect not too_soon.scene.is_solid(0)
+  expect played(too_soon, ">^p>>>>>>").outcome is :hat_stolen
+}
+
 // The proofs that no spectator walks on water, or into the mime, need her to start this way.
 test "routes stay clear of trees and terraces, and everyone starts on grass" {
   for act in all() {

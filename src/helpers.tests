@@ -79,6 +79,7 @@ pub const solutions: List<Text> = [
   ".w<............<.>>>>>p>>>>>",
   "f>>>p>>>>>>",
   "p>>>f>>>>s>>>v>",
+  "w^v<v<vv>>>>f^p>>>>>>>",
 ]
 
 // Returns the keys that a player types to play a script.

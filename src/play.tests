@@ -192,6 +192,7 @@ const near_falls: List<Text> = [
   ".w<............<.>>>>>p>>......",
   "f>>>p>>..",
   "p>>>f>>>>s>>.",
+  "w^v<v<vv>>>>f^p>>.....",
 ]
 
 test "under random keys, each act and its warnings are just what they should be" {
