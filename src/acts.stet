@@ -21,6 +21,7 @@ pub fn all() -> List<Act> {
     follow(),
     crossing(),
     aside(),
+    captive(),
   ]
 }
 
@@ -258,5 +259,27 @@ fn aside() -> Act {
       + "you beckon will follow. Look at who sees you before you do.",
     par: 20,
     start: Game(Scene(Park(map), [ada, ben], dog), [:wall, :plank], beckons: 1),
+  }
+}
+
+fn captive() -> Act {
+  map = """
+    ##~~~######~~~~~###
+    #~~~~##~~~~~~~~~~##
+    ########~~~~~~~~^^#
+    ######.^~~~~~~~~^H#
+    ##.@....~~~~~~~~~##
+    ##....##~~~~~~~~~~#
+    ###....#~~~~~~~~###
+    ########~~~~~######
+    """
+  ada = Spectator(:ada, [(2, 4)])
+  ben = Spectator(:ben, [(3, 6)])
+  Act {
+    title: "A Captive Audience",
+    hint: "Six turns won't see you over that rope. But a follower goes back only the way "
+      + "that she came, and waits for as long as something solid is on it.",
+    par: 24,
+    start: Game(Scene(Park(map), [ada, ben]), [:wall, :stairs, :rope], beckons: 1),
   }
 }

@@ -80,6 +80,7 @@ pub const solutions: List<Text> = [
   "f>>>p>>>>>>",
   "p>>>f>>>>s>>>v>",
   "w^v<v<vv>>>>f^p>>>>>>>",
+  "v>vf>.^^w<>s^^>r>>>>>>>>>>>",
 ]
 
 // Returns the keys that a player types to play a script.

@@ -193,6 +193,7 @@ const near_falls: List<Text> = [
   "f>>>p>>..",
   "p>>>f>>>>s>>.",
   "w^v<v<vv>>>>f^p>>.....",
+  ">>>f.s^^.....",
 ]
 
 test "under random keys, each act and its warnings are just what they should be" {
