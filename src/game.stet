@@ -128,6 +128,7 @@ pub fn Game.after(self, action: Action) -> Game {
     }
   }
 
+  claim if succeeds and result.outcome is :playing { judge(@mid_turn(action)) is :playing }
   claim if succeeds { result.outcome == judge(result.scene) }
 
   if @outcome is not :playing { fail Refusal.act_is_over }
@@ -154,7 +155,14 @@ pub fn Game.after(self, action: Action) -> Game {
     }
   }
 
+  spec unexamined = scene
   scene.look_around()
+
+  // Looking can't put anything under a mime who has stepped onto nothing.
+  prove every id in 0..scene.props.size {
+    if scene.is_solid(id) { unexamined.is_solid(id) }
+  }
+
   turns = Size.of(@turns + 1) else out_of_turns()
   Game { outcome: judge(scene), scene, repertoire, beckons, turns }
 }

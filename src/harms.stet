@@ -1,8 +1,9 @@
 // What must never happen, in a player's words. The claims beside the code restate its rules, and so
 // would share their mistakes. These don't, and are proved from them for every game.
+import ./audience { Spectator }
 import ./game { Action, Game }
 import ./park { Direction }
-import ./scene { Mime }
+import ./scene { Mime, Scene }
 
 // Over water or in the air, he falls unless a believer is watching something under him.
 pub proof fn nobody_floats(current: Game) {
@@ -54,14 +55,23 @@ pub proof fn open_grass_is_never_refused(current: Game, direction: Direction) {
   }
 }
 
+// Says whether there's something under her, and under every square of her way back.
+pub spec fn has_safe_footing(now: Scene, index: Int) -> Bool {
+  require 0 <= index < now.spectators.size
+
+  place = now.spectators[index].place
+  now.bears_spectator(index, place.square)
+    and every square in place.way_back { now.bears_spectator(index, square) }
+}
+
 // Spectators can't fall, so one who has something under her has to keep it.
 pub proof fn no_spectator_walks_on_water(current: Game, action: Action, index: Size) {
   require index < current.scene.spectators.size
-  require current.scene.bears_spectator(index, current.scene.spectators[index].place.square)
+  require has_safe_footing(current.scene, index)
 
   claim if current.after(action) returns next {
     square = next.scene.spectators[index].place.square
-    next.scene.bears_spectator(index, square)
+    has_safe_footing(next.scene, index)
       and (next.scene.park.ground_at(square) is :grass or next.scene.has_solid(:plank, square))
   }
 
@@ -76,8 +86,12 @@ pub proof fn no_spectator_walks_on_water(current: Game, action: Action, index: S
         and middle.spectators[index].opinions[id] == current.scene.spectators[index].opinions[id]
     }
 
-    prove walker.place.stroll == middle.next_stroll(index)
-      or walker.place.stroll == current.scene.spectators[index].place.stroll
+    prove middle.spectators[index].place.is_where(current.scene.spectators[index].place)
+    prove has_safe_footing(middle, index)
+    prove middle.is_next_place(index, walker.place)
+      or walker.place == middle.spectators[index].place
+    prove middle.bears_spectator(index, square)
+    prove every step in walker.place.way_back { middle.bears_spectator(index, step) }
     prove next.scene.props == middle.props
     prove every id, prop in middle.props {
       if prop.kind is :plank and middle.spectators[index].opinions[id] is :believes {
@@ -87,6 +101,94 @@ pub proof fn no_spectator_walks_on_water(current: Game, action: Action, index: S
 
     prove next.scene.bears_spectator(index, square)
     prove walker.sees(next.scene.park, square)
+  }
+}
+
+pub spec fn sees_beckon(now: Scene, action: Action, witness: Spectator) -> Bool {
+  action is :beckon and witness.sees(now.park, now.mime.square)
+}
+
+pub proof fn nobody_leaves_her_path_unless_she_saw_a_beckon(
+  current: Game,
+  action: Action,
+  index: Size,
+) {
+  require index < current.scene.spectators.size
+
+  spec witness = current.scene.spectators[index]
+  claim if witness.place.turns_to_follow == 0
+      and witness.place.way_back.is_empty()
+      and not sees_beckon(current.scene, action, witness)
+      and current.after(action) returns next {
+    later = next.scene.spectators[index].place
+    later.turns_to_follow == 0
+      and later.way_back.is_empty()
+      and later.stroll.route == witness.place.stroll.route
+      and later.stroll.route.has(later.square)
+  }
+}
+
+pub proof fn nobody_follows_for_too_long_or_out_of_sight(
+  current: Game,
+  action: Action,
+  index: Size,
+) {
+  require index < current.scene.spectators.size
+
+  spec witness = current.scene.spectators[index]
+  spec was = witness.place
+  spec turns = if sees_beckon(current.scene, action, witness) { 6 } else { was.turns_to_follow }
+
+  // Every turn uses one up, even if she stands still.
+  claim if current.after(action) returns next and next.outcome is :playing {
+    next.scene.spectators[index].place.turns_to_follow <= max(turns - 1, 0)
+  }
+
+  // With no turns left, or no sight of him, she goes no farther from her path.
+  claim if current.after(action) returns next
+      and (turns == 0 or not witness.sees(current.scene.park, next.scene.mime.square)) {
+    later = next.scene.spectators[index].place
+    later.way_back.size <= was.way_back.size
+      and (later.turns_to_follow == 0 or next.outcome is not :playing)
+  }
+}
+
+pub proof fn nobody_moves_more_than_a_square(current: Game, action: Action, index: Size) {
+  require index < current.scene.spectators.size
+
+  claim if current.after(action) returns next {
+    (from, to) =
+      (current.scene.spectators[index].place.square, next.scene.spectators[index].place.square)
+    (to.x - from.x).abs() + (to.y - from.y).abs() <= 1
+  }
+}
+
+pub proof fn nobody_is_lost(current: Game, action: Action, index: Size) {
+  require index < current.scene.spectators.size
+
+  spec witness = current.scene.spectators[index]
+  spec was = witness.place
+
+  // For as long as she's away, her way back ends where she left her path, facing as she was then.
+  claim if current.after(action) returns next {
+    later = next.scene.spectators[index].place
+    if not was.way_back.is_empty() or not later.way_back.is_empty() {
+      later.stroll == was.stroll
+        and (later.way_back.first() else later.square) == was.stroll.square()
+    }
+  }
+
+  // Unless she's blocked or beckoned, it gets shorter on every turn after she has stopped
+  // following.
+  claim if was.turns_to_follow == 0
+      and not sees_beckon(current.scene, action, witness)
+      and was.way_back.last() is some(square)
+      and current.mid_turn(action) returns middle
+      and middle.is_clear(square)
+      and middle.mime != (Mime { square })
+      and current.after(action) returns next
+      and next.outcome is :playing {
+    next.scene.spectators[index].place.way_back.size == was.way_back.size - 1
   }
 }
 

@@ -6,6 +6,7 @@ pub type Stroll {
   pub readonly at: Size = 0,
   pub readonly is_returning: Bool = false,
 } where at < route.size
+  claim every index in 1..@route.size { @route[index - 1].distance_to(@route[index]) == 1 }
 
 // The route runs in straight lines from each corner to the next. One corner makes a fixed seat.
 pub fn Stroll.new(corners: [(Int, Int)], head_start: Size = 0) -> Stroll {
