@@ -239,4 +239,15 @@ pub proof fn the_dog_never_passes_what_is_solid_as_it_runs(
       and current.after(action) returns next {
     next.scene.dog is some(later) and (later.at - at).sign() == (dog.at - at).sign()
   }
+
+  // Neither bound takes it onto that square.
+  if current.scene.dog is some(dog)
+      and dog.route.get(at) is some(square)
+      and current.mid_turn(action) returns middle
+      and not middle.is_clear(square)
+      and dog.at != at {
+    once = middle.next_bound(dog)
+    prove (once.at - at).sign() == (dog.at - at).sign()
+    prove (middle.next_bound(once).at - at).sign() == (dog.at - at).sign()
+  }
 }
