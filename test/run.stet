@@ -44,6 +44,17 @@ fn main() {
     wait_for(terminal, edit screen, "turn {round * 100},")
   }
 
+  // A long stay in the last act, with a follower who is walled off from her seat.
+  terminal.add("nnnnnjljfl kkwh".bytes)
+  for round in 1..=10 {
+    terminal.add(" ".repeat(100).bytes)
+    wait_for(terminal, edit screen, "turn {9 + round * 100},")
+  }
+
+  wait_for(terminal, edit screen, "going back; holds up wall 1")
+  terminal.add("lskklrlllllllllll".bytes)
+  wait_for(terminal, edit screen, "You reached your hat")
+
   terminal.add("q".bytes)
 
   // Read to the end, since it can't end while the terminal's buffer is full.
