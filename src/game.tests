@@ -221,7 +221,6 @@ test "stairs turn the dog back, and are spoiled like a wall" {
   expect game.scene.spectators[0].opinions == [:doubts]
 }
 
-// This is an open question in NOTES.md.
 test "a dog that's out of a wall again as its believer comes into view doesn't spoil it" {
   (head_start, square, opinion) = each((0, (1, 1), Opinion.doubts), (1, (0, 1), Opinion.believes))
   dog = Stroll([(9, 7), (9, 1), (0, 1)], head_start)
