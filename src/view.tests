@@ -158,7 +158,7 @@ test "no keys make the mime fall, apart from Enter after a warning" (
     events = session.active_events()
     event = events[choice % events.size]
     was_playing = app.game.outcome is :playing
-    was_warned = screen.contains("You would fall!")
+    was_warned = screen.contains("You would fall!") and not session.has_quit()
     session.send_event(event)
     screen =
       session.render((edit provider) => with ui.View = edit provider { show(edit app) }).text()
