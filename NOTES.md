@@ -1,7 +1,9 @@
 # Notes
 
 ## Open questions
-None.
+- Should `y` redo a fall without Enter? The redo ticket has it play any turn that was taken back, but
+  rule 5 says that only Enter plays a fall. Rule 5 is kept: `y` stops at "You would fall!", and Enter
+  then plays that turn as before. So holding `y` down never makes him fall.
 
 ## Rules that must always hold
 1. A prop is solid exactly when at least one spectator who believes in it can see it.
@@ -15,6 +17,8 @@ None.
    the mime, for six turns at most per beckon.
 8. She never moves more than a square a turn, and unless she's blocked or beckoned, she gets back to
    where she left her path.
+9. A redone turn comes out exactly as it did the first time.
+10. Redo only ever plays turns that were taken back in this act, in their old order.
 
 ## Other rules
 - In a turn the mime acts, then everyone else moves at once, and then the spectators look. Reaching
@@ -55,6 +59,18 @@ None.
   plays that move before "You would fall!" has been drawn.
 - Undo goes back as far as the start of the act. A win earns ☆, or ★ in par, until the player quits.
 - In a window under 80 by 24, no turns are played.
+
+### Redo
+- `y` plays the turn that was last taken back, and then the next, up to the last that the player had
+  reached. `u` takes back a redone turn like any other, and `a` counts as taking back every turn.
+- Playing a new turn forgets the turns that were waiting, even if it's the same move, and so does
+  going to another act. Nothing else does, not even a move that's held back and never confirmed.
+- A fall that's next to be redone is held back, and stays next until Enter or a new turn. A loss to
+  the dog is redone at once.
+- `y` cancels a prop that was chosen, or another move that was held back, whether or not there's a
+  turn to redo.
+- With nothing to redo, `y` takes no turn and says "There's no turn to redo." If the act is over, its
+  closing message stays instead.
 
 ### Beckoning
 - Each act gives a fixed number of beckons, shown beside its props, and acts 1 to 8 give none. A
