@@ -1,4 +1,5 @@
-// What the player is doing: the act in progress, its past turns, and the reply to the last key.
+// What the player is doing: the act in progress, its turns to undo and redo, and the reply to the
+// last key.
 import ./acts { Act }
 import ./game { Action, Game, Refusal }
 import ./park { Direction }
@@ -9,6 +10,7 @@ pub type Prompt =
   | refused(Refusal)
   | aiming(Kind)  // He has chosen a prop, and the next direction says where it goes.
   | reading_rules
+  | nothing_to_redo
   | held_back(Action)  // This would make him fall, so it waits to be confirmed.
 
 pub type App {
@@ -17,6 +19,8 @@ pub type App {
   pub readonly game: Game,
   pub readonly prompt: Prompt = :ready,
   past: List<Frozen<Game>> = [],
+  // What he did on each turn of this attempt. Those from `past.size` on have been taken back.
+  moves: List<Action> = [],
   // The fewest turns in which each act has been won so far, by its index.
   pub readonly best: Map<Size, Size> = Map(),
 } where act_index < acts.size
@@ -55,6 +59,7 @@ pub fn App.begin_act(edit self, offset: Int) {
   @act_index = (@act_index + offset).floor_mod(@acts.size)
   @game = @acts[@act_index].start
   @past.clear()
+  @moves.clear()
   @prompt = :ready
 }
 
@@ -124,7 +129,7 @@ pub fn App.request(edit self, action: Action) {
     return
   }
 
-  if next.outcome is :fell { @prompt = :held_back(action) } else { @advance(next) }
+  if next.outcome is :fell { @prompt = :held_back(action) } else { @play_new(action, next) }
 }
 
 // Plays the turn that the player was warned about.
@@ -136,7 +141,19 @@ pub fn App.confirm(edit self) {
   }
 
   :held_back(action) = @prompt else return
-  @advance(@game.after(action) catch _ { panic("an action that was held back is still allowed") })
+  next = @game.after(action) catch _ { panic("an action that was held back is still allowed") }
+
+  // If `redo` held this fall back, no later turn is forgotten, since a fall ends the attempt.
+  @play_new(action, next)
+}
+
+// A new turn takes the place of any that were waiting to be redone.
+fn App.play_new(edit self, action: Action, take next: Game) {
+  proved require @game.outcome is :playing
+
+  @moves.truncate(@past.size)
+  @moves.push(action)
+  @advance(next)
 }
 
 fn App.advance(edit self, take next: Game) {
@@ -160,4 +177,15 @@ pub fn App.undo(edit self) {
 
   if @past.pop() is some(earlier) { @game = earlier.into_owned() }
   @prompt = :ready
+}
+
+// Plays again the turn that was last taken back. A fall is held back, as it was the first time.
+pub fn App.redo(edit self) {
+  action = @moves.get(@past.size) else {
+    @prompt = :nothing_to_redo
+    return
+  }
+
+  next = @game.after(action) catch _ { panic("a turn that was taken back is still allowed") }
+  if next.outcome is :fell { @prompt = :held_back(action) } else { @advance(next) }
 }

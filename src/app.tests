@@ -34,10 +34,11 @@ test "undo takes back a fall, a prop and what was seen of it, and stops at the s
   var app = app_after("p>>.")
   app.confirm()
   app.undo()
-  expect app == app_after("p>>")
+  moves = actions("p>>.")  // These stay, to be redone.
+  expect app == App { ..app_after("p>>"), moves }
 
   for _ in 0..3 { app.undo() }
-  expect app == app_after("")
+  expect app == App { ..app_after(""), moves }
 }
 
 test "acts go round at both ends, and undo never leaves an act" {

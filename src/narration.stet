@@ -192,6 +192,7 @@ pub fn message(state: App) -> Text {
       if is_quiet { state.act().hint } else { lines.join(" ") }
     }
     :refused(reason) => refusal(reason)
+    :nothing_to_redo => "There's no turn to redo."
     :aiming(kind) => "Which way? Press an arrow, or Esc.\n{kind.rule}"
     :held_back(_) =>
       "You would fall!\nChoose another move, press u to go back, or press Enter to do it anyway."

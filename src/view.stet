@@ -110,6 +110,7 @@ fn handle_keys(edit app: App) {
   }
 
   if ui.is_pressed(:char('u')) or ui.is_pressed(:backspace) { app.undo() }
+  if ui.is_pressed(:char('y')) { app.redo() }
   if ui.is_pressed(:char('?')) { app.open_rules() }
   if ui.is_pressed(:escape) { app.cancel() }
   if ui.is_pressed(:char(' ')) { app.request(:wait) }

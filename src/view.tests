@@ -3,6 +3,7 @@ import ./acts { Act }
 import ./audience { Spectator }
 import ./game { Game }
 import ./helpers { game_with, keys_for, solutions }
+import ./park { Square }
 
 // Returns the text on the screen after these keys are typed.
 fn screen_after(keys: Str, size: (Int, Int) = (80, 24)) -> Text {
@@ -14,11 +15,14 @@ fn screen_from(start: Game, script: Str) -> Text {
   screen_of(App([Act { title: "", hint: "A hint.", par: 0, start }]), keys_for(script), (80, 24))
 }
 
-fn screen_of(take start: App, keys: Str, size: (Int, Int)) -> Text {
+fn screen_of(take start: App, keys: Str, size: (Int, Int)) -> Text { typed(start, keys, size).1 }
+
+// Returns the app and the text on the screen.
+fn typed(take start: App, keys: Str, size: (Int, Int)) -> (App, Text) {
   var app = start, session = ui.Session.new(size)
   session.send_keys(keys, uses_alt: false)
   frame = session.render((edit provider) => with ui.View = edit provider { show(edit app) })
-  frame.text()
+  (app, frame.text())
 }
 
 test "the arrows and h, j, k and l do the same" {
@@ -304,4 +308,82 @@ test "a beckon that would end in a fall is held back" {
   expect not screen_from(start, "p>>").contains("WARNING")
   expect screen_from(start, "p>>f").contains("You would fall!")
   expect screen_from(start, "p>>f\r").contains("Splash!")
+}
+
+fn game_in_act(number: Int, script: Str) -> Game {
+  typed(App(acts.all()), "n".repeat(number - 1) + keys_for(script), (80, 24)).0.game
+}
+
+const no_redo = "There's no turn to redo."
+
+test "y redoes the turns that were taken back, one at a time, and then says that there are none" {
+  (keys, turns, x, y) = each(("", 1, 1, 3), ("y", 2, 1, 2), ("yy", 3, 2, 2), ("yyy", 3, 2, 2))
+  now = game_in_act(1, "...uu" + keys)
+  expect now.turns == turns and now.scene.spectators[0].place.square == Square { x, y }
+  expect in_act(1, "...uu" + keys).contains(no_redo) == (keys == "yyy")
+}
+
+test "a redone turn can be taken back, and redone once more" {
+  expect in_act(1, ">^<uuyu") == in_act(1, ">")
+  expect in_act(1, ">^<uuyuyy") == in_act(1, ">^<")
+}
+
+test "a redone prop is used up again, and seen again" {
+  undone = game_in_act(1, ">.......p>u")
+  expect undone.scene.props.is_empty() and undone.repertoire == [Kind.plank]
+
+  redone = game_in_act(1, ">.......p>uy")
+  expect redone.turns == 9 and redone.scene.is_solid(0)
+  screen = in_act(1, ">.......p>uy")
+  expect screen.contains("You can mime: nothing more")
+    and screen.contains("Ada saw you make plank 1.")
+}
+
+test "a redone beckon is used up again, and followed again" {
+  now = game_in_act(9, "f>>>uuuuyy")
+  expect now.turns == 2 and now.scene.mime.square == Square { x: 8, y: 3 } and now.beckons == 0
+  expect now.scene.spectators[0].place.square == Square { x: 6, y: 4 }
+  expect line_of("Ada", in_act(9, "f>>>uuuuyy")).contains("follows (4)")
+}
+
+test "a new turn forgets what was waiting to be redone, even if it's the same move" {
+  now = game_in_act(1, ">^<uu^y")
+  expect now.turns == 2 and now.scene.mime.square == Square { x: 10, y: 2 }
+  expect in_act(1, ">^<uu^y").contains(no_redo)
+}
+
+test "a refused move, the rules and choosing a prop forget nothing, and y cancels the choice" {
+  script = ">^uf?\x1bpy"
+  redone = game_in_act(1, script)
+  expect redone.turns == 2 and redone.scene.mime.square == Square { x: 10, y: 2 }
+
+  walked = game_in_act(1, script + "<")
+  expect walked.scene.mime.square == Square { x: 9, y: 2 } and walked.repertoire == [Kind.plank]
+  expect in_act(1, "py>") == in_act(1, ">")
+}
+
+test "going to another act forgets what was waiting to be redone" {
+  (script, title) = each((">uny", "Act 2:"), (">unyby", "Act 1:"), (solutions[0] + "\ry", "Act 2:"))
+  screen = in_act(1, script)
+  expect screen.contains(title) and screen.contains("turn 0,") and screen.contains(no_redo)
+}
+
+test "a loss to the dog is redone, and its message stays when there's no more to redo" {
+  script = ".".repeat(12)
+  undone = game_in_act(2, script + "u")
+  expect undone.turns == 11 and undone.scene.has_dog_at(Square { x: 16, y: 4 })
+  expect in_act(2, script).contains("The dog runs off with your hat.")
+  expect in_act(2, script + each("uy", "uyy")) == in_act(2, script)
+}
+
+test "y holds a fall back, however often it's pressed, and Enter plays it as before" {
+  expect in_act(1, ">>\ru" + each("y", "yyy", "uyy", "y\x1by", "yuyy")) == in_act(1, ">>")
+  expect in_act(1, ">>").contains("You would fall!")
+  expect in_act(1, ">>\ruy\r" + each("", "y", "uy\r")) == in_act(1, ">>\r")
+}
+
+test "a move that's held back is never redone, and forgets nothing unless it's confirmed" {
+  expect in_act(1, ">^u>y" + each("", "\r")) == in_act(1, ">^")
+  expect in_act(1, ">>y\r") == in_act(1, ">y")
+  expect in_act(1, ">^u>\ruy") == in_act(1, ">>")
 }
