@@ -51,7 +51,7 @@ pub fn App.act(self) -> read Act { @acts[@act_index] }
 // Returns the game as it was a turn ago.
 pub fn App.previous(self) -> read Frozen<Game>? { @past.last() }
 
-// Begins the act that's `offset` places on, going round at the ends. With 0 it starts again.
+// Begins the act that's `offset` places on, going round at the ends.
 pub fn App.begin_act(edit self, offset: Int) {
   claim @acts == old @acts and @act_index == (old @act_index + offset).floor_mod(@acts.size)
   claim @game == @acts[@act_index].start and @past.is_empty() and @prompt is :ready
@@ -60,6 +60,16 @@ pub fn App.begin_act(edit self, offset: Int) {
   @game = @acts[@act_index].start
   @past.clear()
   @moves.clear()
+  @prompt = :ready
+}
+
+// Takes back every turn, so that the whole attempt can be redone.
+pub fn App.start_again(edit self) {
+  claim @acts == old @acts and @act_index == old @act_index and @moves == old @moves
+  claim @game == @acts[@act_index].start and @past.is_empty() and @prompt is :ready
+
+  @game = @acts[@act_index].start
+  @past.clear()
   @prompt = :ready
 }
 

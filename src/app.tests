@@ -55,7 +55,7 @@ test "acts go round at both ends, and undo never leaves an act" {
 test "a slower win doesn't replace a faster one" {
   var app = App(acts.all())
   for delay in [22, 0, 22] {
-    app.begin_act(0)
+    app.start_again()
     for action in actions(".".repeat(delay) + solutions[0]) { app.request(action) }
     expect app.game.outcome is :won
   }

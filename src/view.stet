@@ -115,7 +115,7 @@ fn handle_keys(edit app: App) {
   if ui.is_pressed(:escape) { app.cancel() }
   if ui.is_pressed(:char(' ')) { app.request(:wait) }
   if ui.is_pressed(:char('f')) { app.request(:beckon) }
-  if ui.is_pressed(:char('a')) { app.begin_act(0) }
+  if ui.is_pressed(:char('a')) { app.start_again() }
   if ui.is_pressed(:char('n')) { app.begin_act(1) }
   if ui.is_pressed(:char('b')) { app.begin_act(-1) }
 }

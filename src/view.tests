@@ -387,3 +387,16 @@ test "a move that's held back is never redone, and forgets nothing unless it's c
   expect in_act(1, ">>y\r") == in_act(1, ">y")
   expect in_act(1, ">^u>\ruy") == in_act(1, ">>")
 }
+
+test "after a, y goes through the whole attempt, and leaves the applause on the screen" {
+  win = "f>>>p>>>>>>"
+  expect in_act(9, win + "uuaa") == in_act(9, win + "a")
+  expect game_in_act(9, win + "uuaa").turns == 0
+  expect game_in_act(9, win + "uuaa" + "y".repeat(9)).outcome is :playing
+  expect in_act(9, win).contains("You reached your hat in 10 turns.")
+  expect in_act(9, win + "uuaa" + "y".repeat(each(10, 11))) == in_act(9, win)
+}
+
+test "a new turn after a forgets the whole attempt" {
+  expect in_act(1, ">^<a>y").contains(no_redo) and game_in_act(1, ">^<a>y").turns == 1
+}
