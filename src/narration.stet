@@ -24,8 +24,9 @@ pub const rules = """
   arrows or h j k l  walk            f      beckon               n  next act
   p, then an arrow   mime a plank    space  wait a turn          b  back an act
   w, then an arrow   mime a wall     u      take back a turn     q  quit
-  s, then an arrow   mime stairs     a      start the act again
-  r, then an arrow   mime a rope     ?      go back to the park, as Esc does
+  s, then an arrow   mime stairs     y      redo a turn
+  r, then an arrow   mime a rope     a      start the act again
+                                     ?      go back to the park, as Esc does
   """
 
 fn refusal(reason: Refusal) -> Text {

@@ -56,7 +56,7 @@ fn stage(app: App) {
 
   repertoire(app)
   ui.label(
-    "arrows walk  space wait  u undo  a again  n/b next/back  ? rules  q quit",
+    "arrows walk  space wait  u undo  y redo  a again  n/b acts  ? rules  q quit",
     style: Style { dim: true },
   )
 }

@@ -400,3 +400,9 @@ test "after a, y goes through the whole attempt, and leaves the applause on the 
 test "a new turn after a forgets the whole attempt" {
   expect in_act(1, ">^<a>y").contains(no_redo) and game_in_act(1, ">^<a>y").turns == 1
 }
+
+test "y is listed in the bottom row, which fits, and on the rules page" {
+  expect screen_after("").lines()[23].trim()
+    == "arrows walk  space wait  u undo  y redo  a again  n/b acts  ? rules  q quit"
+  expect screen_after("?").contains("y      redo a turn") and not screen_after("?").contains("…")
+}
