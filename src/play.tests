@@ -11,10 +11,13 @@ import ./props { Kind }
 import ./scene { Scene }
 import ./view
 
-type Mode = ready | aiming(Kind) | held(Action) | reading
+// `held` has the game as it will be if he goes through with the fall.
+type Mode = ready | aiming(Kind) | held(Game) | reading | no_redo
 
-// `games` has the act's start, and then each turn that hasn't been taken back.
-type Player { act: Size = 0, games: List<Game>, mode: Mode = :ready } where not games.is_empty()
+// `games` has the act's start, and then each turn that hasn't been taken back. `taken_back` has
+// the others as they first came out, with the next to be redone last.
+type Player { act: Size = 0, games: List<Game>, taken_back: List<Game> = [], mode: Mode = :ready }
+  where not games.is_empty()
 
 fn Player.game(self) -> read Game { @games[@games.size - 1] }
 
@@ -26,7 +29,30 @@ fn Player.begin(edit self, act: Int) {
 fn Player.ask(edit self, action: Action) {
   @mode = :ready
   next = @game().after(action) catch _ { return }
-  if next.outcome is :fell { @mode = :held(action) } else { @games.push(next) }
+  if next.outcome is :fell { @mode = :held(next) } else { @play(next) }
+}
+
+fn Player.play(edit self, next: Game) {
+  @games.push(next)
+  @taken_back.clear()
+  @mode = :ready
+}
+
+fn Player.take_back(edit self, turns: Int) {
+  @taken_back.append(@games.split_off(max(@games.size - turns, 1)).reversed())
+  @mode = :ready
+}
+
+fn Player.redo(edit self) {
+  @mode = :no_redo
+  next = @taken_back.last() else return
+  if next.outcome is :fell {
+    @mode = :held(next)
+  } else {
+    @games.push(next)
+    _ = @taken_back.pop()
+    @mode = :ready
+  }
 }
 
 fn Player.point(edit self, direction: Direction) {
@@ -56,15 +82,10 @@ fn Player.press(edit self, key: Char) {
     's' => @pick(:stairs)
     'r' => @pick(:rope)
     '\r' if @game().outcome is :won => @begin(@act + 1)
-    '\r' => if @mode is :held(action) {
-      @games.push(@game().after(action))
-      @mode = :ready
-    }
-    'u' | '\x7f' => {
-      @games.truncate(max(@games.size - 1, 1))
-      @mode = :ready
-    }
-    'a' => @begin(@act)
+    '\r' => if @mode is :held(next) { @play(next) }
+    'u' | '\x7f' => @take_back(1)
+    'a' => @take_back(@games.size)
+    'y' => @redo()
     'n' => @begin(@act + 1)
     'b' => @begin(@act - 1)
     '?' => @mode = :reading
@@ -97,6 +118,8 @@ fn Trial.press(edit self, key: Char) -> Text {
   expect @app.act_index == @player.act and @app.game == @player.game()
   expect screen.contains("You would fall!") == (@player.mode is :held(_))
   expect screen.contains("Which way?") == (@player.mode is :aiming(_))
+  expect screen.contains("There's no turn to redo.")
+    == (@player.mode is :no_redo and @player.game().outcome is :playing)
 
   is_due = @player.mode is not :reading and would_fall_by_waiting(@player.game())
   expect screen.contains("WARNING") == is_due
@@ -106,7 +129,7 @@ fn Trial.press(edit self, key: Char) -> Text {
   }
 
   expect screen.contains("(!)") == is_due
-  if @player.mode is :ready | :held(_) and @player.game().outcome is :playing {
+  if @player.mode is :ready | :held(_) | :no_redo and @player.game().outcome is :playing {
     check_picture(@player.game().scene, screen, @size)
   }
 
@@ -174,7 +197,7 @@ fn random_key(edit rng: random.Rng) -> Char {
   keys = (if rng.below(50) == 0 {
     "anb?x"
   } else {
-    "          hhjjkklllpwsrf\r\r\ru\x7f\x1b"
+    "          hhjjkklllpwsrf\r\r\ruy\x7f\x1b"
   }).char_list()
 
   keys[rng.below(keys.size)]
@@ -218,6 +241,28 @@ test "under random keys, each act and its warnings are just what they should be"
   }
 
   expect if act == 1 { warnings == 0 } else { warnings >= 10 and falls >= 10 }
+}
+
+// The test above seldom has more than a turn to redo, so here most keys go back or forth.
+test "under random undoing and redoing, each turn comes out as it first did" {
+  set_time_limit(120s)
+  act = each(0..solutions.size)
+  keys = "uuuuuuuu\x7faayyyyyyyyyyyyyyyyyyyyyyyy\r\r\r\x1b\x1b?? lpf".char_list()
+  var rng = random.new(act), redone = 0, falls_held = 0
+  for round in 0..8 {
+    // Each round begins at the end of an attempt: a win, or else a fall or a loss to the dog.
+    opening = if round % 2 == 0 { solutions[act] } else { near_falls[act] + ".".repeat(12) + "\r" }
+    var trial = Trial((80, 24))
+    for key in ("n".repeat(act) + keys_for(opening) + "uy").chars { _ = trial.press(key) }
+    for _ in 0..60 {
+      (key, turns) = (keys[rng.below(keys.size)], trial.player.game().turns)
+      _ = trial.press(key)
+      if key == 'y' and trial.player.game().turns > turns { redone += 1 }
+      if key == 'y' and trial.player.mode is :held(_) { falls_held += 1 }
+    }
+  }
+
+  expect redone >= 40 and (act == 1 or falls_held > 0)
 }
 
 test "Enter doesn't confirm a fall while the window is too small to show the warning" {
