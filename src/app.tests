@@ -9,6 +9,13 @@ fn app_after(script: Str) -> App {
   app
 }
 
+// An App has no `==`, since `results` is only there for proofs. This compares all the rest.
+fn App.is_like(self, other: App) -> Bool {
+  App { acts, act_index, game, prompt, past, moves, results: _, best } = other
+  (@acts, @act_index, @game, @prompt, @past, @moves, @best)
+    == (acts, act_index, game, prompt, past, moves, best)
+}
+
 test "the warning comes on the turn before the support goes" {
   expect not app_after("p>").game.is_about_to_fall()
   expect app_after("p>>").game.is_about_to_fall()
@@ -35,10 +42,10 @@ test "undo takes back a fall, a prop and what was seen of it, and stops at the s
   app.confirm()
   app.undo()
   moves = actions("p>>.")  // These stay, to be redone.
-  expect app == App { ..app_after("p>>"), moves }
+  expect app.is_like(App { ..app_after("p>>"), moves })
 
   for _ in 0..3 { app.undo() }
-  expect app == App { ..app_after(""), moves }
+  expect app.is_like(App { ..app_after(""), moves })
 }
 
 test "acts go round at both ends, and undo never leaves an act" {
@@ -49,7 +56,7 @@ test "acts go round at both ends, and undo never leaves an act" {
   expect app.act_index == solutions.size - 1 and app.game == app.act().start
 
   app.begin_act(1)
-  expect app == App(acts.all())
+  expect app.is_like(App(acts.all()))
 }
 
 test "a slower win doesn't replace a faster one" {

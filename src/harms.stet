@@ -1,5 +1,6 @@
 // What must never happen, in a player's words. The claims beside the code restate its rules, and so
 // would share their mistakes. These don't, and are proved from them for every game.
+import ./app { App }
 import ./audience { Spectator }
 import ./game { Action, Game }
 import ./park { Direction }
@@ -250,4 +251,25 @@ pub proof fn the_dog_never_passes_what_is_solid_as_it_runs(
     prove (once.at - at).sign() == (dog.at - at).sign()
     prove (middle.next_bound(once).at - at).sign() == (dog.at - at).sign()
   }
+}
+
+// The next two are ordinary functions, since a claim can't call one that edits. Nothing runs them.
+pub fn no_turn_is_lost_to_a_slip_of_undo(take state: App) -> Bool {
+  require state.previous() is not none
+  claim result
+
+  reached = state.game
+  state.undo()
+  state.redo()
+  if reached.outcome is :fell { state.confirm() }
+  state.game == reached
+}
+
+pub fn no_turn_is_redone_in_another_act(take state: App, offset: Int) -> Bool {
+  claim result
+
+  state.begin_act(offset)
+  state.redo()
+  state.confirm()
+  state.game == state.act().start
 }
