@@ -44,6 +44,16 @@ fn main() {
     wait_for(terminal, edit screen, "turn {round * 100},")
   }
 
+  // Start again, and redo all of it.
+  terminal.add("a".bytes)
+  for round in 1..=50 {
+    terminal.add("y".repeat(100).bytes)
+    wait_for(terminal, edit screen, "turn {round * 100},")
+  }
+
+  terminal.add("y".bytes)
+  wait_for(terminal, edit screen, "There's no turn to redo.")
+
   // A long stay in the last act, with a follower who is walled off from her seat.
   terminal.add("nnnnnjljfl kkwh".bytes)
   for round in 1..=10 {
