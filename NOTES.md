@@ -65,8 +65,7 @@
   reached. `u` takes back a redone turn like any other, and `a` counts as taking back every turn.
 - Playing a new turn forgets the turns that were waiting, even if it's the same move, and so does
   going to another act. Nothing else does, not even a move that's held back and never confirmed.
-- A fall that's next to be redone is held back, and stays next until Enter or a new turn. A loss to
-  the dog is redone at once.
+- A fall that's next to be redone is held back until Enter. A loss to the dog is redone at once.
 - `y` cancels a prop that was chosen, or another move that was held back, whether or not there's a
   turn to redo.
 - With nothing to redo, `y` takes no turn and says "There's no turn to redo." If the act is over, its
