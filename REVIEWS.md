@@ -29,3 +29,43 @@ README.md or NOTES.md names each of these, so they aren't counted as bugs.
    slow connection might, and he's in the pond. `u` takes it back.
 4. **`y` stops at a fall.** In act 1, press → → Enter `u` `y`. It says "You would fall!" and waits for
    Enter, though the ticket has `y` play the turn. This is the open question in NOTES.md.
+
+## 2027-01-07, a second look: the picture, refusals and other terminals (69858ce)
+One small bug, and none in the rules.
+
+### Bug
+1. **Backspace does nothing on a terminal whose Backspace key sends Ctrl-H.**
+   - Input: run `stty erase ^H; TERM=vt100 tmp/main`, press space three times, and send the byte 0x08,
+     which is that terminal's Backspace. It's the same with `TERM=xterm`.
+   - Right answer: turn 2, since README.md says that "`u` or Backspace" takes back a turn, and asks only
+     for a UTF-8 terminal of 80 by 24.
+   - What it did: it stayed at turn 3, and said nothing. `u` works, and so does a Backspace that sends
+     0x7F, as most do.
+
+### What was tried
+- A new model searched every position of the twelve acts for the ways that figures, props and ways
+  back can share a square, for refused moves, and for the choices shown while a prop is aimed. About
+  1,050 such positions were typed into the built program. The lighting of every square and the aiming
+  arrows matched the model, and the refusals gave true reasons. Item 1 below is the only odd drawing.
+- That search, which tries even useless props, found no win with a prop or a beckon left over. Cleo
+  never sees a prop made in act 7, as its hint says. Act 1's hint wins from (10, 2), (10, 3) and (10, 4).
+- Terminals with 256 colors, 16 and none, and `NO_COLOR`. In 16 colors only the commas on lit grass
+  vanish, and the grass is still green.
+- Keypad, function and modified keys, Caps Lock, and replies from the terminal. `--help` and bad
+  arguments. `q`, Ctrl-C, SIGTERM, SIGHUP, SIGINT and SIGQUIT each put the terminal back, and closing
+  the terminal ends the program.
+- 40,000 turns in act 7. Keys get slower as turns pile up, but only to about 5 ms each, in 28 MB.
+
+### For the owner to decide
+1. **A hidden spectator's arrow shows on whoever hides her.** In act 12, press → `f` `s` ↓ ↓ ← ↓ →. Ada
+   is on Ben's square and isn't drawn, and Ben is drawn as `(B)↑`, though he's in his seat and stays
+   there. The arrow is hers. Likewise the mime is drawn as `(")↓` on a rope above Ben: in act 7, press
+   space 22 times, ↑ → ↑ ↑ ↑ ←, space, `s` → → `r` ↓ ↓. NOTES.md doesn't say how two spectators on one
+   square are drawn, and the arrow is the only sign that somebody is underneath.
+2. **The spectators' lines assume a dark terminal.** The park sets its own background, but the lines
+   below it don't. Ada's is bright yellow (color 226) and Cleo's is pale cyan (159), so on a white
+   background they'd be very hard to read, and they say who believes what. This is from the colors
+   that were sent, and wasn't seen on a white screen. `NO_COLOR=1` avoids it.
+3. **Alt-← can lose an attempt.** Some terminals send it as Esc and `b`, which goes back an act. In
+   act 1, play a few turns and send those two bytes. It's act 12, and after `n` `y` there's no turn to
+   redo. This is another way into item 1 of the review above.
