@@ -2,6 +2,7 @@
 import sockets { FakeSignals }
 import system { FakeEnv, FakeLog, FakeStdin, FakeStdout }
 import unix { FakeTerminal }
+import extra/tui
 
 with Env = FakeEnv.new(),
   Log = FakeLog.new(),
@@ -35,4 +36,26 @@ test "the terminal is put back after SIGTERM" {
 test "it says so if there's no terminal" {
   Terminal.attached = false
   expect main() == 1 and Log.lines.any(line => line.contains("can't use the terminal"))
+}
+
+// Returns what a terminal of this size shows once it has been sent these bytes.
+fn shown(output: [u8], columns: tui.Dimension, rows: tui.Dimension) -> tui.Frame {
+  var pane = tui.Pane.new(columns, rows, 0)
+  _ = pane.push(output.replace("\x1b[?1049l", ""))  // It stays on the game's screen.
+  pane.frame(0)
+}
+
+test "with NO_COLOR, no color or background is sent" {
+  run_as_written()
+  is_asked = each(true, false)
+  Env.vars["TERM"] = "xterm-256color"
+  if is_asked { Env.vars["NO_COLOR"] = "1" }
+  Stdin.after(1s, "nnnnnn")
+  Stdin.after(2s, "q")
+  expect main() == 0
+
+  frame = shown(Stdout.out, 80, 24)
+  expect frame.text().contains("Act 7")
+  expect is_asked == frame.runs()
+    .all(row => row.all(run => run.style.color is :usual and run.style.background is :usual))
 }

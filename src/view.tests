@@ -15,14 +15,16 @@ fn screen_from(start: Game, script: Str) -> Text {
   screen_of(App([Act { title: "", hint: "A hint.", par: 0, start }]), keys_for(script), (80, 24))
 }
 
-fn screen_of(take start: App, keys: Str, size: (Int, Int)) -> Text { typed(start, keys, size).1 }
+fn screen_of(take start: App, keys: Str, size: (Int, Int)) -> Text {
+  typed(start, keys, size).1.text()
+}
 
-// Returns the app and the text on the screen.
-fn typed(take start: App, keys: Str, size: (Int, Int)) -> (App, Text) {
+// Returns the app and the screen.
+fn typed(take start: App, keys: Str, size: (Int, Int)) -> (App, tui.Frame) {
   var app = start, session = ui.Session.new(size)
   session.send_keys(keys, uses_alt: false)
   frame = session.render((edit provider) => with ui.View = edit provider { show(edit app) })
-  (app, frame.text())
+  (app, frame)
 }
 
 test "the arrows and h, j, k and l do the same" {
@@ -310,9 +312,11 @@ test "a beckon that would end in a fall is held back" {
   expect screen_from(start, "p>>f\r").contains("Splash!")
 }
 
-fn game_in_act(number: Int, script: Str) -> Game {
-  typed(App(acts.all()), "n".repeat(number - 1) + keys_for(script), (80, 24)).0.game
+fn typed_in_act(number: Int, script: Str) -> (App, tui.Frame) {
+  typed(App(acts.all()), "n".repeat(number - 1) + keys_for(script), (80, 24))
 }
+
+fn game_in_act(number: Int, script: Str) -> Game { typed_in_act(number, script).0.game }
 
 const no_redo = "There's no turn to redo."
 
@@ -405,4 +409,34 @@ test "y is listed in the bottom row, which fits, and on the rules page" {
   expect screen_after("").lines()[23].trim()
     == "arrows walk  space wait  u undo  y redo  a again  n/b acts  ? rules  q quit"
   expect screen_after("?").contains("y      redo a turn") and not screen_after("?").contains("…")
+}
+
+// Returns the one style that all of this text is drawn in, spaces included.
+fn style_of(text: Str, frame: tui.Frame) -> Style {
+  runs = frame.runs().flat_map(row => row.filter(run => run.text.contains(text)))
+  [run] = runs else panic("it isn't drawn just once, in one style")
+  run.style
+}
+
+test "each spectator's line is in her color, on the dark of unlit grass" {
+  (name, color) = each(("Ada ", u8(226)), ("Ben ", u8(215)), ("Cleo ", u8(159)))
+  frame = typed_in_act(7, "").1
+  screen = frame.text()
+  line = screen.lines().first_where(row => row.trim().starts_with(name)) else panic("she has none")
+  expect style_of(line.trim(), frame)
+    == Style { color: :numbered(color), background: :numbered(233) }
+}
+
+test "the stars are yellow, on the dark of unlit grass" {
+  frame = typed_in_act(1, ">.......p>>>>>>").1
+  expect style_of("★" + "·".repeat(11), frame)
+    == Style { color: :yellow, background: :numbered(233) }
+}
+
+test "the hint and the keys are in the terminal's own colors, and the banner in red" {
+  frame = typed_in_act(7, "").1
+  expect style_of("Cleo has the best seat", frame) == Style {}
+  expect style_of("arrows walk  space wait", frame) == Style { dim: true }
+  expect style_of("WARNING", typed_in_act(1, ">........p>>..").1)
+    == Style { color: :red, bold: true, reverse: true }
 }
