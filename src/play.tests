@@ -2,6 +2,7 @@
 // plain account of what a player has been promised.
 import random
 import extra/term_ui as ui
+import extra/tui
 import ./acts
 import ./app { App }
 import ./game { Action, Game }
@@ -107,7 +108,24 @@ fn Trial.new(size: (Int, Int)) -> Trial {
 }
 
 fn Trial.screen(edit self) -> Text {
-  @session.render((edit provider) => with ui.View = edit provider { view.show(edit @app) }).text()
+  frame = @session.render((edit provider) => with ui.View = edit provider { view.show(edit @app) })
+  check_colors(frame)
+  frame.text()
+}
+
+// The terminal may be light or dark, so text takes both of its colors from the terminal or both
+// from the game. The banner is the exception, since red stands out from white and black alike.
+fn check_colors(frame: tui.Frame) {
+  for row in frame.runs() {
+    for run in row {
+      if run.text.is_blank() or (run.text.contains("WARNING") and run.style.color is :red) {
+        continue
+      }
+
+      expect (run.style.color is :usual) == (run.style.background is :usual)
+      expect run.style.color is :usual or run.style.color != run.style.background
+    }
+  }
 }
 
 // Types a key, checks what comes of it, and returns the screen.
