@@ -19,6 +19,7 @@
    where she left her path.
 9. A redone turn comes out exactly as it did the first time.
 10. Redo only ever plays turns that were taken back in this act, in their old order.
+11. Everything on the screen can be read on a light terminal as well as on a dark one.
 
 ## Other rules
 - In a turn the mime acts, then everyone else moves at once, and then the spectators look. Reaching
@@ -53,6 +54,8 @@
   hat can't be picked up from a rope above it.
 - Where figures share a square, the mime is drawn over the dog, and the dog over a spectator. Any of
   them hides the hat.
+- The spectators' lines and the stars have the dark background of unlit grass, and the lines are as
+  wide as the park. Other text outside the park, apart from the banner, is in the terminal's colors.
 - The warning banner is about staying put. It names the prop that will fade and who holds it up now,
   and the act's hint is hidden while it's up.
 - Enter counts even if it's typed ahead. If it arrives together with a move that's held back, it

@@ -20,12 +20,16 @@ const gray = Color.numbered(246)
 const red = Color.numbered(203)
 const pink = Color.numbered(213)
 const brown = Color.numbered(173)
+const dark = Color.numbered(233)
 
 pub table color_of(person: Person) -> Color {
   :ada  => :numbered(226)
   :ben  => :numbered(215)
   :cleo => :numbered(159)
 }
+
+// Colored text outside the park needs a background too, since the terminal's may be light.
+pub fn on_dark(color: Color) -> Style { Style { color, background: dark } }
 
 // What somebody can see is lit.
 table background(ground: Ground, is_watched: Bool) -> Color {
@@ -34,7 +38,7 @@ table background(ground: Ground, is_watched: Bool) -> Color {
   :water          | false => :numbered(17)
   :terrace        | true  => :numbered(95)
   :terrace        | false => :numbered(238)
-  :grass or :tree | _     => :numbered(233)
+  :grass or :tree | _     => dark
 }
 
 table ground_sprite(ground: Ground, is_watched: Bool) -> Sprite {

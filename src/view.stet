@@ -69,10 +69,8 @@ fn header(app: App) {
   ui.row(gap: 2, () => {
     ui.label("Act {app.act_index + 1}: {app.act().title}", style: Style { bold: true })
     ui.spacer()
-    ui.label(List.filled_by(app.acts.size, index => medal(app, index)).join(""), style: Style {
-      color: :yellow,
-    })
-
+    medals = List.filled_by(app.acts.size, index => medal(app, index))
+    ui.label(medals.join(""), style: picture.on_dark(:yellow))
     ui.label("turn {app.game.turns}, par {app.act().par}")
   })
 }
@@ -84,9 +82,11 @@ fn medal(app: App, index: Size) -> Str {
 
 fn roster(now: Scene) {
   for spectator in now.spectators {
-    ui.label(narration.state_of_mind(now, spectator), style: Style {
-      color: picture.color_of(spectator.person),
-    })
+    ui.label(
+      narration.state_of_mind(now, spectator),
+      style: picture.on_dark(picture.color_of(spectator.person)),
+      width: :fixed(picture.width),
+    )
   }
 }
 
