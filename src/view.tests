@@ -440,3 +440,21 @@ test "the hint and the keys are in the terminal's own colors, and the banner in 
   expect style_of("WARNING", typed_in_act(1, ">........p>>..").1)
     == Style { color: :red, bold: true, reverse: true }
 }
+
+test "Backspace takes back a turn whichever byte it sends, and h still walks" {
+  for (keys, turns) in [("", 3), ("\x08", 2), ("\x08\x7f", 1), ("\x08\x7fyy", 3)] {
+    expect game_in_act(1, "..." + keys).turns == turns
+  }
+
+  walked = game_in_act(1, "...\x08\x7fyyh")
+  expect walked.turns == 4 and walked.scene.mime.square == Square { x: 8, y: 3 }
+}
+
+test "Backspace cancels a prop that was chosen, and does nothing behind the rules" {
+  backspace = each("\x7f", "\x08")
+  expect game_in_act(1, ">p{backspace}").turns == 0
+
+  walked = game_in_act(1, ">p{backspace}<")
+  expect walked.scene.mime.square == Square { x: 8, y: 3 } and walked.repertoire == [Kind.plank]
+  expect game_in_act(1, ">p{backspace}<?{backspace}\x1b").turns == 1
+}
