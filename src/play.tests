@@ -84,7 +84,7 @@ fn Player.press(edit self, key: Char) {
     'r' => @pick(:rope)
     '\r' if @game().outcome is :won => @begin(@act + 1)
     '\r' => if @mode is :held(next) { @play(next) }
-    'u' | '\x7f' => @take_back(1)
+    'u' | '\x7f' | '\x08' => @take_back(1)
     'a' => @take_back(@games.size)
     'y' => @redo()
     'n' => @begin(@act + 1)
@@ -292,4 +292,17 @@ test "Enter doesn't confirm a fall while the window is too small to show the war
 
   trial.session.resize((80, 24))
   expect trial.screen().contains("You would fall!") and trial.press('\r').contains("Splash!")
+}
+
+// Terminals differ in what a key sends, so this tries the bytes that the random keys leave out too.
+test "every ASCII byte does just what it should, whatever the player is in the middle of" {
+  set_time_limit(120s)
+
+  // He has turns to undo and redo, is aiming, is warned, is reading, has fallen or has won.
+  opening = each("...u", ">p", ">>", ">?", ">>\r", solutions[0])
+  for byte in 0..128 {
+    var trial = Trial((80, 24))
+    for key in keys_for(opening).chars { _ = trial.press(key) }
+    _ = trial.press(Char(u8(byte)))
+  }
 }

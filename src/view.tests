@@ -27,8 +27,9 @@ fn typed(take start: App, keys: Str, size: (Int, Int)) -> (App, tui.Frame) {
   (app, frame)
 }
 
-test "the arrows and h, j, k and l do the same" {
-  (arrow, letter) = each(("\x1b[A", "k"), ("\x1b[B", "j"), ("\x1b[C", "l"), ("\x1b[D", "h"))
+test "the arrows, in both forms that terminals send, do the same as h, j, k and l" {
+  (ending, letter) = each(("A", "k"), ("B", "j"), ("C", "l"), ("D", "h"))
+  arrow = each("\x1b[", "\x1bO") + ending
   expect screen_after(arrow) == screen_after(letter)
   expect screen_after(arrow) != screen_after("")
 }
