@@ -60,6 +60,7 @@
   and the act's hint is hidden while it's up.
 - Enter counts even if it's typed ahead. If it arrives together with a move that's held back, it
   plays that move before "You would fall!" has been drawn.
+- Backspace does just what `u` does, whether the terminal sends it as 0x7F or as Ctrl-H (0x08).
 - Undo goes back as far as the start of the act. A win earns ☆, or ★ in par, until the player quits.
 - In a window under 80 by 24, no turns are played.
 

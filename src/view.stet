@@ -109,7 +109,7 @@ fn handle_keys(edit app: App) {
     if app.game.outcome is :won { app.begin_act(1) } else { app.confirm() }
   }
 
-  if ui.is_pressed(:char('u')) or ui.is_pressed(:backspace) { app.undo() }
+  if ui.is_pressed(:char('u')) or is_backspace_pressed() { app.undo() }
   if ui.is_pressed(:char('y')) { app.redo() }
   if ui.is_pressed(:char('?')) { app.open_rules() }
   if ui.is_pressed(:escape) { app.cancel() }
@@ -118,6 +118,11 @@ fn handle_keys(edit app: App) {
   if ui.is_pressed(:char('a')) { app.start_again() }
   if ui.is_pressed(:char('n')) { app.begin_act(1) }
   if ui.is_pressed(:char('b')) { app.begin_act(-1) }
+}
+
+// Some terminals send Ctrl-H for Backspace.
+fn is_backspace_pressed() -> Bool {
+  ui.is_pressed(:backspace) or ui.is_pressed(:char('h'), mods: :ctrl)
 }
 
 fn pressed_direction() -> Direction? {
