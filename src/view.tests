@@ -459,3 +459,23 @@ test "Backspace cancels a prop that was chosen, and does nothing behind the rule
   expect walked.scene.mime.square == Square { x: 8, y: 3 } and walked.repertoire == [Kind.plank]
   expect game_in_act(1, ">p{backspace}<?{backspace}\x1b").turns == 1
 }
+
+// Returns the two rows of a square, on a screen of 80 by 24.
+fn square_on(screen: Str, x: Int, y: Int) -> (Text, Text) {
+  rows = screen.lines()[1 + 2 * y..3 + 2 * y].map(line => {
+    line.pad_end(80).char_list()[2 + 4 * x..6 + 4 * x].map(cell => "{cell}").join("")
+  })
+
+  (rows[0], rows[1])
+}
+
+test "a spectator doesn't wear the arrow of one who is hidden behind" {
+  expect game_in_act(12, ">fsvv<v>").turns == 7
+  expect square_on(in_act(12, ">fsvv<v>" + each("", ".")), 3, 6) == ("(B) ", `/█\ `)
+  expect square_on(in_act(12, ">fsvv<v>."), 3, 5).0 == "(A)↑"
+}
+
+test "the mime doesn't wear the arrow of a spectator beneath him, and his rope still shows" {
+  screen = in_act(7, ".".repeat(22) + "^>^^^<.s>>rvv")
+  expect screen.contains("turn 33,") and square_on(screen, 2, 1) == (`(") `, "─≡─═")
+}
