@@ -3,13 +3,15 @@
 import random
 import extra/term_ui as ui
 import extra/tui
-import ./acts
+import ./acts { Act }
 import ./app { App }
+import ./audience { Person, Spectator }
 import ./game { Action, Game }
-import ./helpers { keys_for, listed, solutions }
+import ./helpers { actions, game_with, keys_for, listed, solutions }
 import ./park { Direction, Square }
 import ./props { Kind }
 import ./scene { Scene }
+import ./stroll { Stroll }
 import ./view
 
 // `held` has the game as it will be if he goes through with the fall.
@@ -177,12 +179,17 @@ fn check_square(now: Scene, square: Square, top: [Char], bottom: [Char]) {
     expect top.has('○') == now.spectators.any(who => who.place.way_back.has(square))
   }
 
+  // Only the figure in front is drawn, so what it doesn't cover in the last column is scenery.
+  arrows = (top + bottom).filter(is_arrow)
   if now.mime.square == square {
-    expect bottom.has('≡')
-  } else if now.has_dog_at(square) {
-    expect top.has('●')
-  } else if not people.is_empty() {
-    expect people.any(who => top.has(Char(who.person.title[0])))
+    expect bottom.has('≡') and arrows.is_empty()
+    expect is_scenery(top[3]) and bottom[3] == corner_of(now, square)
+  } else if now.dog is some(dog) and dog.square() == square {
+    expect top.has('●') and arrows == arrows_for(square, dog.ahead())
+    expect is_arrow(bottom[3]) or bottom[3] == corner_of(now, square)
+  } else if people.max_by(who => Int(who.person)) is some(front) {
+    expect top[1] == Char(front.person.title[0]) and arrows == arrows_for(square, aim_of(front))
+    expect (is_arrow(top[3]) or is_scenery(top[3])) and bottom[3] == corner_of(now, square)
   } else if now.park.hat == square {
     expect bottom == "▄██▄".char_list()
   } else if now.prop_at(square) is some(id) {
@@ -192,6 +199,46 @@ fn check_square(now: Scene, square: Square, top: [Char], bottom: [Char]) {
     is_lit = now.spectators.any(who => who.sees(now.park, square))
     expect bottom.any(cell => cell is ',' | '≈' | '─' | '•') == is_lit
     expect not bottom.any(cell => cell is '╌' | '▀' | '▄' | '═')
+  }
+}
+
+fn is_arrow(cell: Char) -> Bool { cell is '↑' | '↓' | '←' | '→' }
+
+// Says whether the ground or a prop can have this in a square's top right cell.
+fn is_scenery(cell: Char) -> Bool { cell is ' ' | '─' | '▄' | '╌' | '▜' | '┐' | '█' }
+
+// What the ground or a prop has in the bottom right cell of a square that a figure can be on.
+fn corner_of(now: Scene, square: Square) -> Char {
+  id = now.prop_at(square) else {
+    is_lit = now.spectators.any(who => who.sees(now.park, square))
+    return if now.park.ground_at(square) is :terrace and is_lit { '─' } else { ' ' }
+  }
+
+  prop_corner(now.props[id].kind, now.is_solid(id))
+}
+
+table prop_corner(kind: Kind, is_solid: Bool) -> Char {
+  :plank          | true  => '▀'
+  :wall           | true  => '▟'
+  :stairs         | true  => '█'
+  :rope           | true  => '═'
+  :plank or :rope | false => '╌'
+  :wall           | false => '┘'
+  :stairs         | false => ' '
+}
+
+// The square that her arrow should point to, if she has one.
+fn aim_of(who: Spectator) -> Square? {
+  if who.place.turns_to_follow > 0 { return none }
+  who.place.way_back.last() else who.place.stroll.ahead()
+}
+
+fn arrows_for(from: Square, aim: Square?) -> List<Char> {
+  to = aim else return []
+  if to.x == from.x {
+    [if to.y < from.y { '↑' } else { '↓' }]
+  } else {
+    [if to.x < from.x { '←' } else { '→' }]
   }
 }
 
@@ -305,4 +352,34 @@ test "every ASCII byte does just what it should, whatever the player is in the m
     for key in keys_for(opening).chars { _ = trial.press(key) }
     _ = trial.press(Char(u8(byte)))
   }
+}
+
+// Every route but the last meets the others at (5, 3).
+table Route | corners: List<(Int, Int)> {
+  seat      | [(5, 3)]
+  across    | [(4, 3), (6, 3)]
+  down      | [(5, 2), (5, 4)]
+  corner    | [(5, 4), (5, 3), (4, 3)]
+  spur      | [(5, 1), (5, 3)]
+  aside     | [(5, 5)]
+}
+
+type Below = hat | dog(Route) | grass
+
+// Figures seldom share a square in the acts, so here they keep meeting, at first on the grass and
+// then beneath the mime on a rope.
+test "wherever figures meet, only the one in front is drawn" (routes: [Route; 3], below: Below) {
+  start = game_with(
+    ["", "", "", if below is :hat { ".@.^.h.^" } else { ".@.^...^" }],
+    Person.all.map(person => Spectator(person, routes[Int(person)].corners)),
+    if below is :dog(route) { Stroll(route.corners) } else { none },
+  )
+  var app = App([Act { title: "", hint: "", par: 0, start }]), session = ui.Session.new((80, 24))
+  for action in actions("......s>>>r>>>......f......") {
+    app.request(action)
+    frame = session.render((edit provider) => with ui.View = edit provider { view.show(edit app) })
+    check_picture(app.game.scene, frame.text(), (80, 24))
+  }
+
+  expect app.game.scene.mime.square == Square { x: 5, y: 3 } and app.game.outcome is :playing
 }

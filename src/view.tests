@@ -4,6 +4,7 @@ import ./audience { Spectator }
 import ./game { Game }
 import ./helpers { game_with, keys_for, solutions }
 import ./park { Square }
+import ./stroll { Stroll }
 
 // Returns the text on the screen after these keys are typed.
 fn screen_after(keys: Str, size: (Int, Int) = (80, 24)) -> Text {
@@ -478,4 +479,13 @@ test "a spectator doesn't wear the arrow of one who is hidden behind" {
 test "the mime doesn't wear the arrow of a spectator beneath him, and his rope still shows" {
   screen = in_act(7, ".".repeat(22) + "^>^^^<.s>>rvv")
   expect screen.contains("turn 33,") and square_on(screen, 2, 1) == (`(") `, "─≡─═")
+}
+
+test "the hat's brim doesn't show beside a spectator, nor the dog's head beside the mime" {
+  on_hat = game_with(["@.h"], [Spectator(:ada, [(2, 0)])])
+  beneath = game_with(["@.^.^"], [Spectator(:ada, [(1, 1)])], Stroll([(3, 0)]))
+  expect (
+    square_on(screen_from(on_hat, ""), 2, 0),
+    square_on(screen_from(beneath, "s>>>r>>"), 3, 0),
+  ) == (("(A) ", `/█\ `), (`(") `, "─≡─═"))
 }
