@@ -20,6 +20,7 @@
 9. A redone turn comes out exactly as it did the first time.
 10. Redo only ever plays turns that were taken back in this act, in their old order.
 11. Everything on the screen can be read on a light terminal as well as on a dark one.
+12. An arrow on a figure is always that figure's own.
 
 ## Other rules
 - In a turn the mime acts, then everyone else moves at once, and then the spectators look. Reaching
@@ -52,8 +53,9 @@
   spectator would, which takes one of those two moves, and stops at the mime or the hat.
 - An act is lost by a fall, or if the dog reaches the mime or the hat. Only a fall is warned of. The
   hat can't be picked up from a rope above it.
-- Where figures share a square, the mime is drawn over the dog, and the dog over a spectator. Any of
-  them hides the hat.
+- Where figures share a square, only the one in front is drawn, and no part of the others. The mime
+  is in front, then the dog, then Cleo, Ben and Ada, in that order. Any of them hides the hat. The
+  edge of a prop there shows wherever that figure doesn't cover it.
 - The spectators' lines and the stars have the dark background of unlit grass, and the lines are as
   wide as the park. Other text outside the park, apart from the banner, is in the terminal's colors.
 - The warning banner is about staying put. It names the prop that will fade and who holds it up now,

@@ -83,24 +83,27 @@ pub fn draw(edit frame: Frame, current: Game, aim: Kind?) {
 
   for spectator in now.spectators { draw_way_back(edit frame, now, spectator) }
   if aim is some(kind) { draw_choices(edit frame, current, kind) }
-  if current.outcome is not :hat_stolen {
-    paint(edit frame, now, now.park.hat, [" ▄▄ ", "▄██▄"], pink)
+  for square, (sprite, color) in figures_in_front(current) {
+    paint(edit frame, now, square, sprite, color)
   }
+}
 
+// They're added from back to front, and each replaces any other on its square. Painting one over
+// another would leave an arrow or the edge of a wider sprite showing.
+fn figures_in_front(current: Game) -> Map<Square, (Sprite, Color)> {
+  now = current.scene
+  var figures = Map<Square, (Sprite, Color)>()
+  if current.outcome is not :hat_stolen { figures[now.park.hat] = ([" ▄▄ ", "▄██▄"], pink) }
   for spectator in now.spectators {
     head = "({spectator.person.title.first_bytes(1)}){heading_of(spectator.place)}"
-    paint(edit frame, now, spectator.place.square, [head, `/█\`], color_of(spectator.person))
+    figures[spectator.place.square] = ([head, `/█\`], color_of(spectator.person))
   }
 
-  if now.dog is some(dog) { paint(edit frame, now, dog.square(), dog_sprite(dog), brown) }
+  if now.dog is some(dog) { figures[dog.square()] = (dog_sprite(dog), brown) }
   is_in_danger = current.is_about_to_fall()
-  paint(
-    edit frame,
-    now,
-    now.mime.square,
-    mime_sprite(current, is_in_danger),
-    if is_in_danger { red } else { white },
-  )
+  figures[now.mime.square] =
+    (mime_sprite(current, is_in_danger), if is_in_danger { red } else { white })
+  figures
 }
 
 // A person is narrower than a square, so that the edge of any prop there still shows.
