@@ -59,3 +59,61 @@ test "with NO_COLOR, no color or background is sent" {
   expect is_asked == frame.runs()
     .all(row => row.all(run => run.style.color is :usual and run.style.background is :usual))
 }
+
+// The view in a window of just this size, after one wait.
+fn view_at(columns: Int, rows: Int) -> Text {
+  var app = App(acts.all()), session = ui.Session.new((columns, rows))
+  session.send_keys(" ")
+  session.render((edit provider) => with ui.View = edit provider { view.show(edit app) }).text()
+}
+
+// Plays a turn and quits on a terminal that has this size, from the start or after a resize.
+fn check_window(columns: tui.Dimension, rows: tui.Dimension, is_resized: Bool) {
+  if is_resized {
+    Terminal.after(1s, columns, rows)
+    Signals.after(1s, :winch)
+  } else {
+    Terminal.columns = columns
+    Terminal.rows = rows
+  }
+
+  Stdin.after(2s, " ")
+  Stdin.after(3s, "q")
+  expect main() == 0
+
+  // A little more than the limit is enough to see that nothing lies beyond it.
+  screen = shown(Stdout.out, min(columns, 1100), min(rows, 550)).text()
+  expect not screen.is_blank()
+  expect screen.trim_end() == view_at(min(columns, 1000), min(rows, 500)).trim_end()
+}
+
+// These keep the area small enough that a failure can't use up the machine's memory. test/run.stet
+// has the largest window, and gives up on it in time.
+type Columns = Int where 1 <= it <= 1500
+type Rows = Int where 1 <= it <= 750
+
+test "at any size, the game keeps to the top left 1,000 by 500, and q quits" (
+  columns: Columns,
+  rows: Rows,
+  is_resized: Bool,
+) {
+  run_as_written()
+  set_time_limit(120s)
+  check_window(columns, rows, is_resized)
+}
+
+test "each side of the window is limited by itself, and only past its limit" {
+  run_as_written()
+  set_time_limit(120s)
+  (columns, rows) = each(
+    (1, 1),
+    (999, 499),
+    (1000, 500),
+    (1002, 502),
+    (65_535, 24),
+    (80, 65_535),
+    (65_535, 1),
+    (1, 65_535),
+  )
+  check_window(columns, rows, each(false, true))
+}
