@@ -21,6 +21,7 @@
 10. Redo only ever plays turns that were taken back in this act, in their old order.
 11. Everything on the screen can be read on a light terminal as well as on a dark one.
 12. An arrow on a figure is always that figure's own.
+13. Whatever size the terminal reports, the game draws something and answers `q` promptly.
 
 ## Other rules
 - In a turn the mime acts, then everyone else moves at once, and then the spectators look. Reaching

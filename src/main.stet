@@ -16,15 +16,33 @@ data Options is cli.Cli {}
 // How long the program has to finish after a signal such as SIGTERM.
 const time_to_stop = 5s
 
+// Every cell of a frame takes memory and time, so only the top left of a larger window is used.
+const max_columns = 1000
+const max_rows = 500
+
+type LimitedScreen {}
+
+LimitedScreen is ScreenIo {
+  fn size(self) -> (Int, Int) {
+    (columns, rows) = ScreenIo.size()
+    (min(columns, max_columns), min(rows, max_rows))
+  }
+
+  forward palette, is_full_screen, hold, release, draw, write, read, wait_for_resize, suspend
+}
+
 // Takes over the terminal, runs the view until it ends, and then puts the terminal back.
 fn run_on_screen(edit app: App) -> ui.Ending {
-  (ending, received) = terminal.full_screen(time_to_stop, screen => with ScreenIo = screen.io() {
-    ui.run(
-      edit app,
-      ui.Options { uses_mouse: false, uses_alt: false },
-      (edit draft, edit provider) => with ui.View = edit provider { view.show(edit draft) },
-    )
-  })
+  (ending, received) = terminal.full_screen(
+    time_to_stop,
+    screen => with ScreenIo = screen.io(), ScreenIo = LimitedScreen {} {
+      ui.run(
+        edit app,
+        ui.Options { uses_mouse: false, uses_alt: false },
+        (edit draft, edit provider) => with ui.View = edit provider { view.show(edit draft) },
+      )
+    },
+  )
 
   // If a signal stopped the program, it exits by that signal once main has returned.
   if received is some(signal) { Signals.exit_with_signal(signal) }
