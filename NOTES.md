@@ -1,10 +1,5 @@
 # Notes
 
-## Open questions
-- Should `y` redo a fall without Enter? The redo ticket has it play any turn that was taken back, but
-  rule 5 says that only Enter plays a fall. Rule 5 is kept: `y` stops at "You would fall!", and Enter
-  then plays that turn as before. So holding `y` down never makes him fall.
-
 ## Rules that must always hold
 1. A prop is solid exactly when at least one spectator who believes in it can see it.
 2. A spectator believes only in the props that she saw being made.
@@ -22,6 +17,7 @@
 11. Everything on the screen can be read on a light terminal as well as on a dark one.
 12. An arrow on a figure is always that figure's own.
 13. Whatever size the terminal reports, the game draws something and answers `q` promptly.
+14. `y` never redoes a fall without Enter, so holding it down never makes him fall.
 
 ## Other rules
 - In a turn the mime acts, then everyone else moves at once, and then the spectators look. Reaching
@@ -72,7 +68,8 @@
   reached. `u` takes back a redone turn like any other, and `a` counts as taking back every turn.
 - Playing a new turn forgets the turns that were waiting, even if it's the same move, and so does
   going to another act. Nothing else does, not even a move that's held back and never confirmed.
-- A fall that's next to be redone is held back until Enter. A loss to the dog is redone at once.
+- At a fall that's next to be redone, `y` stops at "You would fall!", and Enter then plays that turn
+  as before. A loss to the dog is redone at once.
 - `y` cancels a prop that was chosen, or another move that was held back, whether or not there's a
   turn to redo.
 - With nothing to redo, `y` takes no turn and says "There's no turn to redo." If the act is over, its
