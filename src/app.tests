@@ -1,10 +1,10 @@
 import ./audience { Spectator }
-import ./helpers { actions, game_with, solutions }
+import ./helpers { actions, game_with, one_act_app, solutions }
 
 // Ben sees the plank made, and loses sight of it on the third turn.
 fn app_after(script: Str) -> App {
   start = game_with(["@~"], [Spectator(:ben, [(2, 1), (9, 1)])])
-  var app = App([Act { title: "", hint: "", par: 0, start }])
+  var app = one_act_app(start)
   for action in actions(script) { app.request(action) }
   app
 }

@@ -1,4 +1,6 @@
 // Small parks and short scripts for the other tests.
+import ./acts { Act }
+import ./app { App }
 import ./audience { Spectator }
 import ./game { Action, Game }
 import ./park { Direction, Park }
@@ -30,6 +32,8 @@ pub fn game_with(
   repertoire = Kind.all.flat_map(kind => List.filled(3, kind))
   Game(Scene(park_with(corner), spectators, dog), repertoire, beckons)
 }
+
+pub fn one_act_app(start: Game) -> App { App([Act { title: "", hint: "A hint.", par: 0, start }]) }
 
 table direction_for(symbol: Char) -> Direction? {
   '^'  => :up
@@ -83,7 +87,8 @@ pub const solutions: List<Text> = [
   "v>vf>.^^w<>s^^>r>>>>>>>>>>>",
 ]
 
-// Returns the keys that a player types to play a script.
+// Returns the keys that a player types to play a script. Any other key in it, such as u or Enter,
+// stands for itself.
 pub fn keys_for(script: Str) -> Text {
   script.replace("^", "k").replace("v", "j").replace("<", "h").replace(">", "l").replace(".", " ")
 }

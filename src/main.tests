@@ -3,6 +3,7 @@ import sockets { FakeSignals }
 import system { FakeEnv, FakeLog, FakeStdin, FakeStdout }
 import unix { FakeTerminal }
 import extra/tui
+import ./window { in_act }
 
 with Env = FakeEnv.new(),
   Log = FakeLog.new(),
@@ -60,13 +61,6 @@ test "with NO_COLOR, no color or background is sent" {
     .all(row => row.all(run => run.style.color is :usual and run.style.background is :usual))
 }
 
-// The view in a window of just this size, after one wait.
-fn view_at(columns: Int, rows: Int) -> Text {
-  var app = App(acts.all()), session = ui.Session.new((columns, rows))
-  session.send_keys(" ")
-  session.render((edit provider) => with ui.View = edit provider { view.show(edit app) }).text()
-}
-
 // Plays a turn and quits on a terminal that has this size, from the start or after a resize.
 fn check_window(columns: tui.Dimension, rows: tui.Dimension, is_resized: Bool) {
   if is_resized {
@@ -84,7 +78,9 @@ fn check_window(columns: tui.Dimension, rows: tui.Dimension, is_resized: Bool) {
   // A little more than the limit is enough to see that nothing lies beyond it.
   screen = shown(Stdout.out, min(columns, 1100), min(rows, 550)).text()
   expect not screen.is_blank()
-  expect screen.trim_end() == view_at(min(columns, 1000), min(rows, 500)).trim_end()
+
+  expected = in_act(1, size: (min(columns, 1000), min(rows, 500))).after_keys(" ")
+  expect screen.trim_end() == expected.text.trim_end()
 }
 
 // These keep the area small enough that a failure can't use up the machine's memory. test/run.stet

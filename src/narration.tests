@@ -1,11 +1,10 @@
 // Wanders through each act, trying every move at every turn, to meet the rare turns on which a lot
 // happens at once.
 import random
-import extra/term_ui as ui
 import ./acts { Act }
 import ./helpers { listed, played }
 import ./solver { choices }
-import ./view
+import ./window { Window, squeezed }
 
 // In the box, this leads to a turn with news of three rows, which few random walks come across.
 const before_busy_turn = "...^^w<.vw>......>"
@@ -57,19 +56,15 @@ fn words_for(state: App) -> List<Text> {
   now.spectators.map(spectator => state_of_mind(now, spectator)) + [message(state)]
 }
 
-fn on_one_line(text: Str) -> Text { text.words().list().join(" ") }
-
 test "whatever is said below the park is on the smallest screen in full" {
   set_time_limit(120s)
   var longest = 0
   for act in acts.all() {
-    for found in wordings(act) {
-      var state = copy found, session = ui.Session.new((80, 24))
-      frame =
-        session.render((edit provider) => with ui.View = edit provider { view.show(edit state) })
-      expect not frame.text().contains("…")
+    for state in wordings(act) {
+      screen = Window(state).render().text
+      expect not screen.contains("…")
       for text in words_for(state) {
-        expect on_one_line(frame.text()).contains(on_one_line(text))
+        expect squeezed(screen).contains(squeezed(text))
         longest = max(longest, text.char_count())
       }
     }

@@ -1,10 +1,8 @@
 // Types random keys into each act, and after every key compares the game and the screen with a
 // plain account of what a player has been promised.
 import random
-import extra/term_ui as ui
 import extra/tui
-import ./acts { Act }
-import ./app { App }
+import ./acts
 import ./audience { Person, Spectator }
 import ./game { Action, Game }
 import ./helpers { actions, game_with, keys_for, listed, solutions }
@@ -12,7 +10,7 @@ import ./park { Direction, Square }
 import ./props { Kind }
 import ./scene { Scene }
 import ./stroll { Stroll }
-import ./view
+import ./window { Screen, Window, in_act, in_own_act }
 
 // `held` has the game as it will be if he goes through with the fall.
 type Mode = ready | aiming(Kind) | held(Game) | reading | no_redo
@@ -98,21 +96,16 @@ fn Player.press(edit self, key: Char) {
 }
 
 // The real view in a window of some size, and the player that it's compared with.
-type Trial { size: (Int, Int), app: App, session: ui.Session, player: Player }
+type Trial { window: Window, player: Player }
 
 fn Trial.new(size: (Int, Int)) -> Trial {
-  Trial {
-    size,
-    app: App(acts.all()),
-    session: ui.Session.new(size),
-    player: Player { games: [acts.all()[0].start] },
-  }
+  Trial { window: in_act(1, size), player: Player { games: [acts.all()[0].start] } }
 }
 
-fn Trial.screen(edit self) -> Text {
-  frame = @session.render((edit provider) => with ui.View = edit provider { view.show(edit @app) })
-  check_colors(frame)
-  frame.text()
+fn Trial.screen(edit self) -> Screen {
+  screen = @window.render()
+  check_colors(screen.frame)
+  screen
 }
 
 // The terminal may be light or dark, so text takes both of its colors from the terminal or both
@@ -131,45 +124,35 @@ fn check_colors(frame: tui.Frame) {
 }
 
 // Types a key, checks what comes of it, and returns the screen.
-fn Trial.press(edit self, key: Char) -> Text {
+fn Trial.press(edit self, key: Char) -> Screen {
   @player.press(key)
-  @session.send_keys("{key}", uses_alt: false)
+  @window.send_keys("{key}")
   screen = @screen()
-  expect @app.act_index == @player.act and @app.game == @player.game()
-  expect screen.contains("You would fall!") == (@player.mode is :held(_))
-  expect screen.contains("Which way?") == (@player.mode is :aiming(_))
-  expect screen.contains("There's no turn to redo.")
+  expect @window.app.act_index == @player.act and screen.game == @player.game()
+  expect screen.text.contains("You would fall!") == (@player.mode is :held(_))
+  expect screen.text.contains("Which way?") == (@player.mode is :aiming(_))
+  expect screen.text.contains("There's no turn to redo.")
     == (@player.mode is :no_redo and @player.game().outcome is :playing)
 
   is_due = @player.mode is not :reading and would_fall_by_waiting(@player.game())
-  expect screen.contains("WARNING") == is_due
+  expect screen.text.contains("WARNING") == is_due
   if is_due {
-    expect screen.contains(banner_for(@player.game().scene))
-    expect not screen.contains(@app.act().hint.first_bytes(30))
+    expect screen.text.contains(banner_for(@player.game().scene))
+    expect not screen.text.contains(@window.app.act().hint.first_bytes(30))
   }
 
-  expect screen.contains("(!)") == is_due
+  expect screen.text.contains("(!)") == is_due
   if @player.mode is :ready | :held(_) | :no_redo and @player.game().outcome is :playing {
-    check_picture(@player.game().scene, screen, @size)
+    check_picture(screen)
   }
 
   screen
 }
 
 // A player plans by the picture, so it has to show where everyone is, what's lit and what's solid.
-fn check_picture(now: Scene, screen: Str, size: (Int, Int)) {
-  lines = screen.lines().map(line => line.pad_end(size.0).char_list())
-  for y in 0..park.rows {
-    for x in 0..park.columns {
-      // The park is centered below the header, and each square is 4 cells wide and 2 high.
-      (column, row) = ((size.0 - 76) / 2 + 4 * x, (size.1 - 24) / 2 + 1 + 2 * y)
-      check_square(
-        now,
-        Square { x, y },
-        lines[row][column..column + 4],
-        lines[row + 1][column..column + 4],
-      )
-    }
+fn check_picture(screen: Screen) {
+  for square, (top, bottom) in screen.squares() {
+    check_square(screen.game.scene, square, top, bottom)
   }
 }
 
@@ -300,7 +283,7 @@ test "under random keys, each act and its warnings are just what they should be"
       is_reckless = trial.player.mode is :held(_) and rng.below(4) == 0
       screen = trial.press(if is_reckless { '\r' } else { random_key(edit rng) })
       if trial.player.act != act { continue }
-      if screen.contains("WARNING") { warnings += 1 }
+      if screen.text.contains("WARNING") { warnings += 1 }
       if trial.player.game().outcome is :fell { falls += 1 }
     }
   }
@@ -333,12 +316,14 @@ test "under random undoing and redoing, each turn comes out as it first did" {
 test "Enter doesn't confirm a fall while the window is too small to show the warning" {
   var trial = Trial((80, 24))
   for key in "lll".chars { _ = trial.press(key) }
-  trial.session.resize((40, 10))
-  trial.session.send_keys("\r")
-  expect trial.screen().contains("Enlarge the window") and trial.app.game == trial.player.game()
+  trial.window.session.resize((40, 10))
+  trial.window.send_keys("\r")
+  expect trial.screen().text.contains("Enlarge the window")
+    and trial.window.app.game == trial.player.game()
 
-  trial.session.resize((80, 24))
-  expect trial.screen().contains("You would fall!") and trial.press('\r').contains("Splash!")
+  trial.window.session.resize((80, 24))
+  expect trial.screen().text.contains("You would fall!")
+    and trial.press('\r').text.contains("Splash!")
 }
 
 // Terminals differ in what a key sends, so this tries the bytes that the random keys leave out too.
@@ -374,12 +359,12 @@ test "wherever figures meet, only the one in front is drawn" (routes: [Route; 3]
     Person.all.map(person => Spectator(person, routes[Int(person)].corners)),
     if below is :dog(route) { Stroll(route.corners) } else { none },
   )
-  var app = App([Act { title: "", hint: "", par: 0, start }]), session = ui.Session.new((80, 24))
+  var window = in_own_act(start)
   for action in actions("......s>>>r>>>......f......") {
-    app.request(action)
-    frame = session.render((edit provider) => with ui.View = edit provider { view.show(edit app) })
-    check_picture(app.game.scene, frame.text(), (80, 24))
+    window.app.request(action)
+    check_picture(window.render())
   }
 
-  expect app.game.scene.mime.square == Square { x: 5, y: 3 } and app.game.outcome is :playing
+  end = window.app.game
+  expect end.scene.mime.square == Square { x: 5, y: 3 } and end.outcome is :playing
 }
