@@ -1,7 +1,7 @@
 // Beckoning, following and going back, a case at a time.
 import ./audience { Spectator }
 import ./game { Game }
-import ./helpers { actions, game_with, played }
+import ./helpers { actions, game_with, played, with_ben_and_cleo_seated }
 import ./stroll { Stroll }
 
 // Lists her square after each turn, as its column and then its row.
@@ -22,8 +22,7 @@ test "she follows for six turns, retraces her steps and strolls on" {
 }
 
 test "only those who saw the beckon follow, and it's used up" {
-  start =
-    game_with([".....@"], [Spectator(:ben, [(0, 0)]), Spectator(:cleo, [(11, 0)])], beckons: 1)
+  start = with_ben_and_cleo_seated()
   expect course(start, "f<<<", 0) == "0,0 0,0 0,0 0,0"
   expect course(start, "f<<<", 1) == "10,0 9,0 8,0 7,0"
 

@@ -33,6 +33,11 @@ pub fn game_with(
   Game(Scene(park_with(corner), spectators, dog), repertoire, beckons)
 }
 
+// Only Cleo can see the mime.
+pub fn with_ben_and_cleo_seated() -> Game {
+  game_with([".....@"], [Spectator(:ben, [(0, 0)]), Spectator(:cleo, [(11, 0)])], beckons: 1)
+}
+
 pub fn one_act_app(start: Game) -> App { App([Act { title: "", hint: "A hint.", par: 0, start }]) }
 
 table direction_for(symbol: Char) -> Direction? {
