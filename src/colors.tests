@@ -2,6 +2,21 @@
 import extra/tui { Style }
 import ./window { in_act }
 
+// The terminal may be light or dark, so text takes both of its colors from the terminal or both
+// from the game. The banner is the exception, since red stands out from white and black alike.
+pub fn check_colors(frame: tui.Frame) {
+  for row in frame.runs() {
+    for run in row {
+      if run.text.is_blank() or (run.text.contains("WARNING") and run.style.color is :red) {
+        continue
+      }
+
+      expect (run.style.color is :usual) == (run.style.background is :usual)
+      expect run.style.color is :usual or run.style.color != run.style.background
+    }
+  }
+}
+
 // Returns the one style that all of this text is drawn in, spaces included.
 fn style_of(text: Str, frame: tui.Frame) -> Style {
   runs = frame.runs().flat_map(row => row.filter(run => run.text.contains(text)))

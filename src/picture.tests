@@ -1,4 +1,5 @@
-import ./helpers { game_with }
+import ./helpers { actions, game_with }
+import ./plain_picture { check_picture }
 import ./window { in_act, in_own_act }
 
 test "a spectator is drawn with the way that she's heading" {
@@ -44,4 +45,34 @@ test "the hat's brim doesn't show beside a spectator, nor the dog's head beside 
     in_own_act(on_hat).render().square(2, 0),
     in_own_act(beneath).after_script("s>>>r>>").square(3, 0),
   ) == (("(A) ", `/█\ `), (`(") `, "─≡─═"))
+}
+
+// Every route but the last meets the others at (5, 3).
+table Route | corners: List<(Int, Int)> {
+  seat      | [(5, 3)]
+  across    | [(4, 3), (6, 3)]
+  down      | [(5, 2), (5, 4)]
+  corner    | [(5, 4), (5, 3), (4, 3)]
+  spur      | [(5, 1), (5, 3)]
+  aside     | [(5, 5)]
+}
+
+type Below = hat | dog(Route) | grass
+
+// Figures seldom share a square in the acts, so here they keep meeting, at first on the grass and
+// then beneath the mime on a rope.
+test "wherever figures meet, only the one in front is drawn" (routes: [Route; 3], below: Below) {
+  start = game_with(
+    ["", "", "", if below is :hat { ".@.^.h.^" } else { ".@.^...^" }],
+    Person.all.map(person => Spectator(person, routes[Int(person)].corners)),
+    if below is :dog(route) { Stroll(route.corners) } else { none },
+  )
+  var window = in_own_act(start)
+  for action in actions("......s>>>r>>>......f......") {
+    window.app.request(action)
+    check_picture(window.render())
+  }
+
+  end = window.app.game
+  expect end.scene.mime.square == Square { x: 5, y: 3 } and end.outcome is :playing
 }

@@ -1,147 +1,28 @@
-// Types random keys into each act, and after every key compares the game and the screen with a
-// plain account of what a player has been promised.
+// Types random keys into each act, and after every key compares the game and the screen with plain
+// accounts of what a player has been promised.
 import random
-import extra/tui
-import ./acts
-import ./audience { Person, Spectator }
-import ./game { Action, Game }
-import ./helpers { actions, game_with, keys_for, listed, solutions }
-import ./park { Direction, Square }
-import ./props { Kind }
+import ./colors { check_colors }
+import ./game { Game }
+import ./helpers { keys_for, listed, solutions }
+import ./plain_keys { Player }
+import ./plain_picture { check_picture }
 import ./scene { Scene }
-import ./stroll { Stroll }
-import ./window { Screen, Window, in_act, in_own_act }
-
-// `held` has the game as it will be if he goes through with the fall.
-type Mode = ready | aiming(Kind) | held(Game) | reading | no_redo
-
-// `games` has the act's start, and then each turn that hasn't been taken back. `taken_back` has
-// the others as they first came out, with the next to be redone last.
-type Player { act: Size = 0, games: List<Game>, taken_back: List<Game> = [], mode: Mode = :ready }
-  where not games.is_empty()
-
-fn Player.game(self) -> read Game { @games[@games.size - 1] }
-
-fn Player.begin(edit self, act: Int) {
-  index = act.floor_mod(solutions.size)
-  self = Player { act: index, games: [acts.all()[index].start] }
-}
-
-fn Player.ask(edit self, action: Action) {
-  @mode = :ready
-  next = @game().after(action) catch _ { return }
-  if next.outcome is :fell { @mode = :held(next) } else { @play(next) }
-}
-
-fn Player.play(edit self, next: Game) {
-  @games.push(next)
-  @taken_back.clear()
-  @mode = :ready
-}
-
-fn Player.take_back(edit self, turns: Int) {
-  @taken_back.append(@games.split_off(max(@games.size - turns, 1)).reversed())
-  @mode = :ready
-}
-
-fn Player.redo(edit self) {
-  @mode = :no_redo
-  next = @taken_back.last() else return
-  if next.outcome is :fell {
-    @mode = :held(next)
-  } else {
-    @games.push(next)
-    _ = @taken_back.pop()
-    @mode = :ready
-  }
-}
-
-fn Player.point(edit self, direction: Direction) {
-  @ask(if @mode is :aiming(kind) { :perform(kind, direction) } else { :walk(direction) })
-}
-
-fn Player.pick(edit self, kind: Kind) {
-  can_mime = @game().outcome is :playing and @game().repertoire.has(kind)
-  @mode = if can_mime { :aiming(kind) } else { :ready }
-}
-
-fn Player.press(edit self, key: Char) {
-  if @mode is :reading {
-    if key is '?' | '\x1b' { @mode = :ready }
-    return
-  }
-
-  match key {
-    'h' => @point(:left)
-    'j' => @point(:down)
-    'k' => @point(:up)
-    'l' => @point(:right)
-    ' ' => @ask(:wait)
-    'f' => @ask(:beckon)
-    'p' => @pick(:plank)
-    'w' => @pick(:wall)
-    's' => @pick(:stairs)
-    'r' => @pick(:rope)
-    '\r' if @game().outcome is :won => @begin(@act + 1)
-    '\r' => if @mode is :held(next) { @play(next) }
-    'u' | '\x7f' | '\x08' => @take_back(1)
-    'a' => @take_back(@games.size)
-    'y' => @redo()
-    'n' => @begin(@act + 1)
-    'b' => @begin(@act - 1)
-    '?' => @mode = :reading
-    '\x1b' => @mode = :ready
-    else => {}
-  }
-}
+import ./window { Screen, Window, in_act }
 
 // The real view in a window of some size, and the player that it's compared with.
 type Trial { window: Window, player: Player }
 
-fn Trial.new(size: (Int, Int)) -> Trial {
-  Trial { window: in_act(1, size), player: Player { games: [acts.all()[0].start] } }
-}
-
-fn Trial.screen(edit self) -> Screen {
-  screen = @window.render()
-  check_colors(screen.frame)
-  screen
-}
-
-// The terminal may be light or dark, so text takes both of its colors from the terminal or both
-// from the game. The banner is the exception, since red stands out from white and black alike.
-fn check_colors(frame: tui.Frame) {
-  for row in frame.runs() {
-    for run in row {
-      if run.text.is_blank() or (run.text.contains("WARNING") and run.style.color is :red) {
-        continue
-      }
-
-      expect (run.style.color is :usual) == (run.style.background is :usual)
-      expect run.style.color is :usual or run.style.color != run.style.background
-    }
-  }
-}
+fn Trial.new(size: (Int, Int)) -> Trial { Trial { window: in_act(1, size), player: Player(0) } }
 
 // Types a key, checks what comes of it, and returns the screen.
 fn Trial.press(edit self, key: Char) -> Screen {
   @player.press(key)
   @window.send_keys("{key}")
-  screen = @screen()
+  screen = @window.render()
   expect @window.app.act_index == @player.act and screen.game == @player.game()
-  expect screen.text.contains("You would fall!") == (@player.mode is :held(_))
-  expect screen.text.contains("Which way?") == (@player.mode is :aiming(_))
-  expect screen.text.contains("There's no turn to redo.")
-    == (@player.mode is :no_redo and @player.game().outcome is :playing)
-
-  is_due = @player.mode is not :reading and would_fall_by_waiting(@player.game())
-  expect screen.text.contains("WARNING") == is_due
-  if is_due {
-    expect screen.text.contains(banner_for(@player.game().scene))
-    expect not screen.text.contains(@window.app.act().hint.first_bytes(30))
-  }
-
-  expect screen.text.contains("(!)") == is_due
+  check_prompt(@player, screen.text)
+  check_warning(@player, screen.text, @window.app.act().hint)
+  check_colors(screen.frame)
   if @player.mode is :ready | :held(_) | :no_redo and @player.game().outcome is :playing {
     check_picture(screen)
   }
@@ -149,79 +30,20 @@ fn Trial.press(edit self, key: Char) -> Screen {
   screen
 }
 
-// A player plans by the picture, so it has to show where everyone is, what's lit and what's solid.
-fn check_picture(screen: Screen) {
-  for square, (top, bottom) in screen.squares() {
-    check_square(screen.game.scene, square, top, bottom)
-  }
+fn check_prompt(player: Player, screen: Str) {
+  expect screen.contains("You would fall!") == (player.mode is :held(_))
+  expect screen.contains("Which way?") == (player.mode is :aiming(_))
+  expect screen.contains("There's no turn to redo.")
+    == (player.mode is :no_redo and player.game().outcome is :playing)
 }
 
-fn check_square(now: Scene, square: Square, top: [Char], bottom: [Char]) {
-  people = now.spectators.filter(who => who.place.square == square)
-  if not now.has_stroller_at(square) and square != now.mime.square and square != now.park.hat {
-    expect top.has('○') == now.spectators.any(who => who.place.way_back.has(square))
-  }
-
-  // Only the figure in front is drawn, so what it doesn't cover in the last column is scenery.
-  arrows = (top + bottom).filter(is_arrow)
-  if now.mime.square == square {
-    expect bottom.has('≡') and arrows.is_empty()
-    expect is_scenery(top[3]) and bottom[3] == corner_of(now, square)
-  } else if now.dog is some(dog) and dog.square() == square {
-    expect top.has('●') and arrows == arrows_for(square, dog.ahead())
-    expect is_arrow(bottom[3]) or bottom[3] == corner_of(now, square)
-  } else if people.max_by(who => Int(who.person)) is some(front) {
-    expect top[1] == Char(front.person.title[0]) and arrows == arrows_for(square, aim_of(front))
-    expect (is_arrow(top[3]) or is_scenery(top[3])) and bottom[3] == corner_of(now, square)
-  } else if now.park.hat == square {
-    expect bottom == "▄██▄".char_list()
-  } else if now.prop_at(square) is some(id) {
-    expect bottom.has('╌') == not now.is_solid(id)
-    expect bottom.any(cell => cell is '▀' | '▄' | '═') == now.is_solid(id)
-  } else if now.park.ground_at(square) is not :tree {
-    is_lit = now.spectators.any(who => who.sees(now.park, square))
-    expect bottom.any(cell => cell is ',' | '≈' | '─' | '•') == is_lit
-    expect not bottom.any(cell => cell is '╌' | '▀' | '▄' | '═')
-  }
-}
-
-fn is_arrow(cell: Char) -> Bool { cell is '↑' | '↓' | '←' | '→' }
-
-// Says whether the ground or a prop can have this in a square's top right cell.
-fn is_scenery(cell: Char) -> Bool { cell is ' ' | '─' | '▄' | '╌' | '▜' | '┐' | '█' }
-
-// What the ground or a prop has in the bottom right cell of a square that a figure can be on.
-fn corner_of(now: Scene, square: Square) -> Char {
-  id = now.prop_at(square) else {
-    is_lit = now.spectators.any(who => who.sees(now.park, square))
-    return if now.park.ground_at(square) is :terrace and is_lit { '─' } else { ' ' }
-  }
-
-  prop_corner(now.props[id].kind, now.is_solid(id))
-}
-
-table prop_corner(kind: Kind, is_solid: Bool) -> Char {
-  :plank          | true  => '▀'
-  :wall           | true  => '▟'
-  :stairs         | true  => '█'
-  :rope           | true  => '═'
-  :plank or :rope | false => '╌'
-  :wall           | false => '┘'
-  :stairs         | false => ' '
-}
-
-// The square that her arrow should point to, if she has one.
-fn aim_of(who: Spectator) -> Square? {
-  if who.place.turns_to_follow > 0 { return none }
-  who.place.way_back.last() else who.place.stroll.ahead()
-}
-
-fn arrows_for(from: Square, aim: Square?) -> List<Char> {
-  to = aim else return []
-  if to.x == from.x {
-    [if to.y < from.y { '↑' } else { '↓' }]
-  } else {
-    [if to.x < from.x { '←' } else { '→' }]
+fn check_warning(player: Player, screen: Str, hint: Str) {
+  is_due = player.mode is not :reading and would_fall_by_waiting(player.game())
+  expect screen.contains("WARNING") == is_due
+  expect screen.contains("(!)") == is_due
+  if is_due {
+    expect screen.contains(banner_for(player.game().scene))
+    expect not screen.contains(hint.first_bytes(30))
   }
 }
 
@@ -318,12 +140,14 @@ test "Enter doesn't confirm a fall while the window is too small to show the war
   for key in "lll".chars { _ = trial.press(key) }
   trial.window.session.resize((40, 10))
   trial.window.send_keys("\r")
-  expect trial.screen().text.contains("Enlarge the window")
-    and trial.window.app.game == trial.player.game()
+  small = trial.window.render()
+  expect small.text.contains("Enlarge the window") and small.game == trial.player.game()
+  check_colors(small.frame)
 
   trial.window.session.resize((80, 24))
-  expect trial.screen().text.contains("You would fall!")
-    and trial.press('\r').text.contains("Splash!")
+  restored = trial.window.render()
+  expect restored.text.contains("You would fall!") and trial.press('\r').text.contains("Splash!")
+  check_colors(restored.frame)
 }
 
 // Terminals differ in what a key sends, so this tries the bytes that the random keys leave out too.
@@ -337,34 +161,4 @@ test "every ASCII byte does just what it should, whatever the player is in the m
     for key in keys_for(opening).chars { _ = trial.press(key) }
     _ = trial.press(Char(u8(byte)))
   }
-}
-
-// Every route but the last meets the others at (5, 3).
-table Route | corners: List<(Int, Int)> {
-  seat      | [(5, 3)]
-  across    | [(4, 3), (6, 3)]
-  down      | [(5, 2), (5, 4)]
-  corner    | [(5, 4), (5, 3), (4, 3)]
-  spur      | [(5, 1), (5, 3)]
-  aside     | [(5, 5)]
-}
-
-type Below = hat | dog(Route) | grass
-
-// Figures seldom share a square in the acts, so here they keep meeting, at first on the grass and
-// then beneath the mime on a rope.
-test "wherever figures meet, only the one in front is drawn" (routes: [Route; 3], below: Below) {
-  start = game_with(
-    ["", "", "", if below is :hat { ".@.^.h.^" } else { ".@.^...^" }],
-    Person.all.map(person => Spectator(person, routes[Int(person)].corners)),
-    if below is :dog(route) { Stroll(route.corners) } else { none },
-  )
-  var window = in_own_act(start)
-  for action in actions("......s>>>r>>>......f......") {
-    window.app.request(action)
-    check_picture(window.render())
-  }
-
-  end = window.app.game
-  expect end.scene.mime.square == Square { x: 5, y: 3 } and end.outcome is :playing
 }
