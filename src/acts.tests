@@ -1,11 +1,11 @@
 import ./game { Action }
-import ./helpers { actions, played, solutions }
+import ./helpers { actions, played }
 import ./solver { shortest_win }
+import ./walkthroughs { walkthrough_of }
 
 test "every act can be won in par" {
-  expect solutions.size == all().size
-  for number, act in all() {
-    end = played(act.start, solutions[number])
+  for act in all() {
+    end = played(act.start, walkthrough_of(act).solution)
     expect end.outcome is :won and end.turns == act.par
   }
 }
@@ -45,8 +45,8 @@ fn wins(start: Game, moves: [Action]) -> Bool {
 
 // Steps only pass the time if he could wait in place of one, and of a later one that undoes it.
 test "the acts with beckons are won in par with three waits at most, and no pacing" {
-  index = each(first_with_beckons..solutions.size)
-  (start, moves) = (all()[index].start, actions(solutions[index]))
+  act = each(all().filter(it => it.start.beckons > 0))
+  (start, moves) = (act.start, actions(walkthrough_of(act).solution))
   expect wins(start, moves) and moves.count(action => action is :wait) <= 3
   for later in 0..moves.size {
     for earlier in 0..later {

@@ -1,5 +1,6 @@
 import ./audience { Spectator }
-import ./helpers { actions, game_with, one_act_app, solutions }
+import ./helpers { actions, game_with, one_act_app }
+import ./walkthroughs { solutions }
 
 // Ben sees the plank made, and loses sight of it on the third turn.
 fn app_after(script: Str) -> App {

@@ -76,22 +76,6 @@ pub fn played(start: Game, script: Str) -> Game {
   current
 }
 
-// A way to win each act.
-pub const solutions: List<Text> = [
-  ".......>p>>>>>>",
-  "vv>>>w<>>>>>^^>>",
-  ".v>vv>>>s>>>>",
-  ".vv>>>p>>>>>>>>^^s>>>>",
-  "....>>>s<vw>^<^^r>>>>>>>>>>>>>>",
-  "....w<^^w<v>p>>>>p>>>>>>>",
-  "....<s>>>r>>>>>>>>>>>>>>>>",
-  ".w<............<.>>>>>p>>>>>",
-  "f>>>p>>>>>>",
-  "p>>>f>>>>s>>>v>",
-  "w^v<v<vv>>>>f^p>>>>>>>",
-  "v>vf>.^^w<>s^^>r>>>>>>>>>>>",
-]
-
 // Returns the keys that a player types to play a script. Any other key in it, such as u or Enter,
 // stands for itself.
 pub fn keys_for(script: Str) -> Text {

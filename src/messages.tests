@@ -1,7 +1,8 @@
 // The words below the park, a case at a time. narration.tests searches the acts for more.
 import ./audience { Person, Spectator }
 import ./game { Game }
-import ./helpers { game_with, solutions, with_ben_and_cleo_seated }
+import ./helpers { game_with, with_ben_and_cleo_seated }
+import ./walkthroughs { before_busy_turn, solutions }
 import ./window { in_act, in_own_act, squeezed }
 
 test "the screen says why a step was refused" {
@@ -60,14 +61,16 @@ test "the screen says when it's the dog or a spectator who was caught inside" {
     .contains("Ada sees somebody inside stairs 1")
 }
 
+fn after_busy_turn() -> Text {
+  squeezed(in_act(6).after_script(before_busy_turn + "p>").text)
+}
+
 test "the news of a busy turn is shown to its end" {
-  screen = squeezed(in_act(6).after_script("...^^w<.vw>......>p>").text)
-  expect screen.contains("A believer can see wall 1 again.")
+  expect after_busy_turn().contains("A believer can see wall 1 again.")
 }
 
 test "a prop that nobody saw isn't taken for the wall that she saw him in" {
-  screen = squeezed(in_act(6).after_script("...^^w<.vw>......>p>").text)
-  expect screen.contains("Press u to take it back. Cleo sees you inside wall 2")
+  expect after_busy_turn().contains("Press u to take it back. Cleo sees you inside wall 2")
 }
 
 test "the screen follows what a spectator thinks of a wall" {

@@ -4,40 +4,52 @@ import random
 import ./acts { Act }
 import ./helpers { listed, played }
 import ./solver { choices }
+import ./walkthroughs { walkthrough_of }
 import ./window { Window, squeezed }
 
-// In the box, this leads to a turn with news of three rows, which few random walks come across.
-const before_busy_turn = "...^^w<.vw>......>"
+// `found` has the app just after a move, for each different set of words below the park. `starts`
+// has the latest turn that had each wording, with the mime either inside a prop or not.
+type Search {
+  act: Act,
+  rng: random.Rng,
+  found: Map<List<Text>, App> = Map(),
+  starts: Map<(List<Text>, Bool), Game> = Map(),
+}
 
-// Returns the app just after a move, for each different set of words below the park that it finds.
-// So that rare events get to pile up, each walk sets out from the latest turn that had some one
-// wording, with the mime either inside a prop or not.
+// So that rare events get to pile up, each walk sets out from a turn that an earlier one found.
 fn wordings(act: Act) -> List<App> {
-  var found = Map<List<Text>, App>(), starts = Map<(List<Text>, Bool), Game>(), rng = random.new(0)
-  for round in 0..=1000 {
-    var current = rng.choice(starts.values()) else act.start
-    if round == 1000 and act.title == "The Box" { current = played(act.start, before_busy_turn) }
-    for _ in 0..30 {
-      var onward = List<Game>()
-      for action in choices(current) {
-        // With only one act, a win is also the end of the game.
-        var state = App([Act { ..act, start: current }])
-        state.request(action)
-        words = words_for(state)
-        if is_worth_going_on(state) {
-          onward.push(state.game)
-          starts[(words, is_mime_inside(state.game.scene))] = state.game
-        }
-
-        found[words] = state
-      }
-
-      // The first choice is to wait, which is how spectators get away and come back.
-      current = (if rng.below(2) == 0 { onward.first() } else { rng.choice(onward) }) else break
-    }
+  var search = Search { act, rng: random.new(0) }
+  for _ in 0..=1000 {
+    search.walk_from(search.rng.choice(search.starts.values()) else act.start)
   }
 
-  found.values()
+  for script in walkthrough_of(act).before_rare_turns {
+    search.walk_from(played(act.start, script))
+  }
+
+  search.found.values()
+}
+
+fn Search.walk_from(edit self, start: Game) {
+  var current = start
+  for _ in 0..30 {
+    var onward = List<Game>()
+    for action in choices(current) {
+      // With only one act, a win is also the end of the game.
+      var state = App([Act { ..@act, start: current }])
+      state.request(action)
+      words = words_for(state)
+      if is_worth_going_on(state) {
+        onward.push(state.game)
+        @starts[(words, is_mime_inside(state.game.scene))] = state.game
+      }
+
+      @found[words] = state
+    }
+
+    // The first choice is to wait, which is how spectators get away and come back.
+    current = (if @rng.below(2) == 0 { onward.first() } else { @rng.choice(onward) }) else break
+  }
 }
 
 // A prop that nobody saw would leave less to tell of on later turns.

@@ -2,9 +2,9 @@
 // share code with app.stet or view.stet.
 import ./acts
 import ./game { Action, Game }
-import ./helpers { solutions }
 import ./park { Direction }
 import ./props { Kind }
+import ./walkthroughs { solutions }
 
 // `held` has the game as it will be if he goes through with the fall.
 pub type Mode = ready | aiming(Kind) | held(Game) | reading | no_redo

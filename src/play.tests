@@ -1,12 +1,14 @@
 // Types random keys into each act, and after every key compares the game and the screen with plain
 // accounts of what a player has been promised.
 import random
+import ./acts
 import ./colors { check_colors }
 import ./game { Game }
-import ./helpers { keys_for, listed, solutions }
+import ./helpers { keys_for, listed }
 import ./plain_keys { Player }
 import ./plain_picture { check_picture }
 import ./scene { Scene }
+import ./walkthroughs { solutions, walkthrough_of }
 import ./window { Screen, Window, in_act }
 
 // The real view in a window of some size, and the player that it's compared with.
@@ -73,30 +75,15 @@ fn random_key(edit rng: random.Rng) -> Char {
   keys[rng.below(keys.size)]
 }
 
-// A way to get a warning in each act. The second has only a wall, which nobody can stand on.
-const near_falls: List<Text> = [
-  "^..>.^<>>p>>>",
-  "",
-  ".<<s<.<",
-  "s>>",
-  ">>.>v>svv..",
-  "^.><>.p>>",
-  "^>.s^^.",
-  ".w<............<.>>>>>p>>......",
-  "f>>>p>>..",
-  "p>>>f>>>>s>>.",
-  "w^v<v<vv>>>>f^p>>.....",
-  ">>>f.s^^.....",
-]
-
 test "under random keys, each act and its warnings are just what they should be" {
   set_time_limit(120s)
-  act = each(0..solutions.size)
+  act = each(0..acts.all().size)
+  walkthrough = walkthrough_of(acts.all()[act])
 
   // The random keys follow on from every other point in the solution, or from a warning.
-  solution = solutions[act]
+  solution = walkthrough.solution
   openings = List.filled_by(solution.size / 2 + 1, half => "{solution[..solution.size - 2 * half]}")
-    + List.filled(16, near_falls[act])
+    + List.filled(16, walkthrough.into_danger())
   var rng = random.new(act), warnings = 0, falls = 0
   for round, opening in openings {
     var trial = Trial([(80, 24), (81, 25), (120, 40)][round % 3])
@@ -110,18 +97,21 @@ test "under random keys, each act and its warnings are just what they should be"
     }
   }
 
-  expect if act == 1 { warnings == 0 } else { warnings >= 10 and falls >= 10 }
+  expect if walkthrough.near_fall is none { warnings == 0 } else { warnings >= 10 and falls >= 10 }
 }
 
 // The test above seldom has more than a turn to redo, so here most keys go back or forth.
 test "under random undoing and redoing, each turn comes out as it first did" {
   set_time_limit(120s)
-  act = each(0..solutions.size)
+  act = each(0..acts.all().size)
+  walkthrough = walkthrough_of(acts.all()[act])
   keys = "uuuuuuuu\x7faayyyyyyyyyyyyyyyyyyyyyyyy\r\r\r\x1b\x1b?? lpf".char_list()
+
+  // Each round begins at the end of an attempt: a win, or else a fall or a loss to the dog.
+  attempts = [walkthrough.solution, walkthrough.into_danger() + ".".repeat(12) + "\r"]
   var rng = random.new(act), redone = 0, falls_held = 0
   for round in 0..8 {
-    // Each round begins at the end of an attempt: a win, or else a fall or a loss to the dog.
-    opening = if round % 2 == 0 { solutions[act] } else { near_falls[act] + ".".repeat(12) + "\r" }
+    opening = attempts[round % 2]
     var trial = Trial((80, 24))
     for key in ("n".repeat(act) + keys_for(opening) + "uy").chars { _ = trial.press(key) }
     for _ in 0..60 {
@@ -132,7 +122,7 @@ test "under random undoing and redoing, each turn comes out as it first did" {
     }
   }
 
-  expect redone >= 40 and (act == 1 or falls_held > 0)
+  expect redone >= 40 and (walkthrough.near_fall is none or falls_held > 0)
 }
 
 test "Enter doesn't confirm a fall while the window is too small to show the warning" {

@@ -5,11 +5,12 @@ import random
 import ./acts
 import ./audience { Opinion, Person, Spectator }
 import ./game { Action, Game, Outcome }
-import ./helpers { actions, game_with, solutions }
+import ./helpers { actions, game_with }
 import ./park { Direction, Square }
 import ./props { Kind, Prop }
 import ./scene { Mime, Scene }
 import ./stroll { Stroll }
+import ./walkthroughs { walkthrough_of }
 
 fn crowded_park() -> Game {
   game_with(
@@ -360,9 +361,9 @@ test "random play keeps the rules" {
 // Random play alone would seldom get as far as a rope, so it sets out from each turn of a solution.
 test "random play keeps the rules in every act" {
   var tally = Tally {}, rng = random.new(0)
-  for index, act in acts.all() {
+  for act in acts.all() {
     var current = act.start
-    for action in actions(solutions[index]) {
+    for action in actions(walkthrough_of(act).solution) {
       for _ in 0..3 { tally.play(current, 60, edit rng) }
       next = current.after(action)
       check_turn(current, action, next)

@@ -1,8 +1,9 @@
 // Taking turns back with u, Backspace and a, and redoing them with y.
 import ./game { Game }
-import ./helpers { solutions, with_ben_and_cleo_seated }
+import ./helpers { with_ben_and_cleo_seated }
 import ./park { Square }
 import ./props { Kind }
+import ./walkthroughs { solutions }
 import ./window { in_act, in_own_act, squeezed }
 
 const no_redo = "There's no turn to redo."

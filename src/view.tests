@@ -1,7 +1,7 @@
 // What each key does, and how the screen is laid out. What's on it is tested in messages.tests,
 // warnings.tests, picture.tests and colors.tests, and going back and forth in undo.tests.
 import ./acts
-import ./helpers { solutions }
+import ./walkthroughs { solutions }
 import ./window { in_act, squeezed }
 
 test "the arrows, in both forms that terminals send, do the same as h, j, k and l" {

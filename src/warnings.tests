@@ -1,6 +1,7 @@
 // The banner before a prop fades, and the moves that are held back because he would fall.
 import ./audience { Person, Spectator }
-import ./helpers { game_with, keys_for, solutions }
+import ./helpers { game_with, keys_for }
+import ./walkthroughs { solutions }
 import ./window { in_act, in_own_act }
 
 test "the screen warns before the plank fades" {
