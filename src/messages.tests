@@ -2,6 +2,8 @@
 import ./audience { Person, Spectator }
 import ./game { Game }
 import ./helpers { game_with, with_ben_and_cleo_seated }
+import ./park { Square }
+import ./props { Kind }
 import ./walkthroughs { before_busy_turn, solutions }
 import ./window { in_act, in_own_act, squeezed }
 
@@ -9,10 +11,36 @@ test "the screen says why a step was refused" {
   expect in_act(1).after_keys("kkkh").text.contains("There's a tree in the way")
 }
 
+test "a step that's refused takes no turn, and each barrier has its own words" {
+  (act, script, turns, message) = each(
+    (1, "<".repeat(10), 9, "That's the edge of the park."),
+    (7, ">", 0, "The terrace is too high to climb without solid stairs."),
+    (10, "v", 0, "Somebody is standing there."),
+    (2, "vv>>>w<<", 6, "Your palms meet the wall. Somebody who believes in it is looking."),
+  )
+  screen = in_act(act).after_script(script)
+  expect screen.game.turns == turns and screen.message() == message
+}
+
 test "the screen says why a prop was refused" {
   expect in_act(5).after_script("r>").text.contains("You have to be up high to string a rope.")
   expect in_act(4).after_script("s>>p>").text.contains("From up here you can only mime a rope.")
   expect in_act(6).after_script("....w<w<").text.contains("You've already mimed something there.")
+}
+
+test "he can't mime a prop that the act doesn't give, or a wall on his hat" {
+  expect in_act(1).after_script("w").message() == "You have no wall left to mime in this act."
+  expect in_own_act(game_with(["h@"])).after_script("w<").message() == "Not on your hat!"
+}
+
+test "a prop that doesn't fit takes no turn and isn't used up, and the next arrow walks" {
+  refused = in_act(1).after_script("p>")
+  expect refused.game.turns == 0
+  expect refused.message()
+    == "Not there. A plank goes over the water beside you, for up to three squares."
+
+  walked = in_act(1).after_script("p>>").game
+  expect walked.scene.mime.square == Square { x: 10, y: 3 } and walked.repertoire == [Kind.plank]
 }
 
 test "with no beckons left, f is refused and takes no turn" {
@@ -113,6 +141,20 @@ test "a win over par gets a lesser star" {
   screen = in_act(1).after_script(".".repeat(22) + solutions[0]).text
   expect screen.contains("Bravo! You reached your hat in 36 turns.")
     and screen.contains("☆" + "·".repeat(solutions.size - 1))
+}
+
+test "a win in par improves on a lesser star, and undo doesn't take it away" {
+  win = ">.......p>>>>>>"
+  slow = ".".repeat(22) + win
+  expect in_act(1).after_script(slow).heading().contains("☆")
+
+  better = in_act(1).after_script(slow + "a" + win)
+  expect better.message()
+    == "A flawless performance! You reached your hat in 14 turns.\nEnter begins the next act."
+  expect better.square(15, 3) == ("▄█▄ ", `\☺/ `) and better.heading().contains("★")
+
+  undone = in_act(1).after_script(slow + "a" + win + "u")
+  expect undone.game.turns == 13 and undone.heading().contains("★")
 }
 
 test "the last words of the game are shown to their end, whichever act is won last" {

@@ -17,14 +17,45 @@ test "her way back is marked, and her arrow points along it once she has stopped
   expect in_own_act(start).after_script("f.........").text.count("○") == 0
 }
 
+test "the dog faces the way that it's running, and leaves tracks" {
+  walled = in_act(2).after_script("vv>>>w<")
+  expect walled.game.scene.has_dog_at(Square { x: 6, y: 4 })
+  expect walled.square(6, 4) == (`\▄▄●`, " ╯╰→")
+
+  turned = in_act(2).after_script("vv>>>w<>")
+  expect turned.game.scene.has_dog_at(Square { x: 7, y: 4 })
+  expect turned.square(7, 4) == ("●▄▄/", "←╯╰ ") and turned.square(6, 4).0.contains("∴")
+}
+
 test "while he aims, the park shows where the prop would go" {
   expect in_act(1).after_script(">p").text.contains(" → ╌╌╌╌╌╌╌╌╌")
   expect not in_act(1).after_script("p").text.contains("╌")
 }
 
+test "each place where the prop would fit has its own arrow, and a tree has none" {
+  screen = in_act(3).after_script("s")
+  expect screen.square(7, 0) == (" ← ╌", "┌╌┘ ") and screen.square(8, 1) == (" ↓ ╌", "┌╌┘ ")
+  expect screen.square(9, 0) == ("▟██▙", "▝▜▛▘")
+}
+
 test "a faded prop is dashed, and a mime in danger is marked" {
   expect in_act(1).after_script(".......>p>.....").text.contains("1╌╌╌╌╌╌╌╌╌╌╌")
   expect in_act(1).after_script(".......>p>>...").text.contains("(!)")
+}
+
+const after_a_loss = "u takes that turn back, and a starts the act again."
+
+test "a mime who has fallen or been bowled over is sprawled on his square" {
+  (act, script, x) = each((1, ">>\r", 11), (8, "...", 9))
+  screen = in_act(act).after_script(script)
+  expect screen.square(x, 3) == (`\o/ `, "*** ") and screen.message().ends_with(after_a_loss)
+}
+
+test "once the dog has the hat, the mime weeps, and the dog shows no hat and no arrow" {
+  screen = in_act(2).after_script(".".repeat(12))
+  expect screen.square(6, 2) == ("(;) ", `/≡\ `) and screen.square(16, 2) == (`\▄▄●`, " ╯╰ ")
+  expect screen.game.scene.has_dog_at(Square { x: 16, y: 2 })
+  expect screen.message().ends_with(after_a_loss)
 }
 
 test "a spectator doesn't wear the arrow of one who is hidden behind" {

@@ -1,6 +1,8 @@
 // What each key does, and how the screen is laid out. What's on it is tested in messages.tests,
 // warnings.tests, picture.tests and colors.tests, and going back and forth in undo.tests.
 import ./acts
+import ./park { Square }
+import ./props { Prop }
 import ./walkthroughs { solutions }
 import ./window { in_act, squeezed }
 
@@ -15,6 +17,20 @@ test "a prop's key and then a direction mimes it, unless Esc comes between" {
   expect in_act(1).after_keys("p").text.contains("Which way?")
   expect in_act(1).after_keys("l        pl").text.contains("1▄▄▄▄▄▄▄▄▄▄▄")
   expect in_act(1).after_keys("p\x1bl").text == in_act(1).after_keys("l").text
+}
+
+test "another prop's key changes his choice, and a wait drops it" {
+  expect in_act(4).after_script("ps").message()
+    == "Which way? Press an arrow, or Esc.\nStairs go on the grass beside you."
+
+  square = Square { x: 4, y: 3 }
+  mimed = in_act(4).after_script("ps>").game
+  expect mimed.scene.props == [Prop { kind: :stairs, squares: [square] }]
+  expect mimed.repertoire == [Kind.plank]
+
+  walked = in_act(4).after_script("ps.>").game
+  expect walked.turns == 2 and walked.scene.mime.square == square
+  expect walked.repertoire == [Kind.plank, :stairs]
 }
 
 test "no prop can be chosen once the act is over" {
@@ -36,6 +52,14 @@ test "the whole game can be played from the keyboard" {
   screen = in_act(1).after_script(solutions.join("\r")).text
   expect screen.contains("That's every hat in the park")
     and screen.contains("★".repeat(solutions.size))
+}
+
+test "after the last act, Enter begins the first, and the star stays" {
+  win = "v>vf>.^^w<>s^^>r>" + ">".repeat(10)
+  won = in_act(12).after_script(win).game
+  expect won.outcome is :won and won.turns == 24
+  expect in_act(12).after_script(win + "\r").heading()
+    == "Act 1: The Plank {"·".repeat(11)}★ turn 0, par 14"
 }
 
 test "the rules fit on the screen, and no turn is played behind them" {

@@ -48,20 +48,31 @@ pub fn Window.after_script(take self, script: Str) -> Screen { @after_keys(keys_
 // Joins the words with single spaces, so that it doesn't matter how they were padded or wrapped.
 pub fn squeezed(text: Str) -> Text { text.words().list().join(" ") }
 
+// The game takes 24 rows, in the middle of the window.
+fn Screen.top_row(self) -> Int { (@frame.rows - 24) / 2 }
+
+pub fn Screen.heading(self) -> Text { squeezed(@text.lines()[@top_row()]) }
+
+// The message has the five rows below the park, apart from those that the spectators' lines take.
+pub fn Screen.message(self) -> Text {
+  rows = @text.lines()[@top_row() + 17..@top_row() + 22][@game.scene.spectators.size..]
+  rows.filter(row => not row.is_blank()).map(row => row.trim()).join("\n")
+}
+
 // Returns a spectator's line in the roster, as it's drawn.
 pub fn Screen.line_of(self, name: Str) -> Text {
   line = @text.lines().first_where(row => row.trim().starts_with(name)) else panic("she has none")
   line.trim()
 }
 
-// Returns the top and bottom rows of every square. The park is centered below the header, and each
+// Returns the top and bottom rows of every square. The park is centered below the heading, and each
 // square is 4 cells wide and 2 high.
 pub fn Screen.squares(self) -> Map<Square, (List<Char>, List<Char>)> {
   lines = @text.lines().map(line => line.pad_end(@frame.columns).char_list())
   var squares = Map<Square, (List<Char>, List<Char>)>()
   for y in 0..park.rows {
     for x in 0..park.columns {
-      (column, row) = ((@frame.columns - 76) / 2 + 4 * x, (@frame.rows - 24) / 2 + 1 + 2 * y)
+      (column, row) = ((@frame.columns - 76) / 2 + 4 * x, @top_row() + 1 + 2 * y)
       squares[Square { x, y }] =
         (copy lines[row][column..column + 4], copy lines[row + 1][column..column + 4])
     }
