@@ -122,7 +122,7 @@ pub fn Game.after(self, action: Action) -> Game {
   claim if succeeds {
     middle = @mid_turn(action)
     if judge(middle) is :playing {
-      result.scene.has_strolled_from(middle)
+      result.scene.meets_move_others_spec(middle)
     } else {
       result.scene.has_same_places(middle)
     }
@@ -144,14 +144,14 @@ pub fn Game.after(self, action: Action) -> Game {
   var scene = @mid_turn(action)
   spec middle = scene
   spec newest = @scene.props.size
-  if judge(scene) is :playing { scene.stroll() }
+  if judge(scene) is :playing { scene.move_others() }
 
   // A new prop starts out empty. If anyone believes in it, it's solid, so nobody has walked in.
   prove if action is :perform(_, _) and middle.has_believer(newest) {
     not scene.has_somebody_inside(middle.props[newest])
   } by {
     prove if middle.props[newest].kind is :wall | :stairs {
-      not middle.is_clear(middle.props[newest].squares[0])
+      not middle.is_clear_spec(middle.props[newest].squares[0])
     }
   }
 

@@ -61,8 +61,8 @@ pub spec fn has_safe_footing(now: Scene, index: Int) -> Bool {
   require 0 <= index < now.spectators.size
 
   place = now.spectators[index].place
-  now.bears_spectator(index, place.square)
-    and every square in place.way_back { now.bears_spectator(index, square) }
+  now.has_footing_for_spec(index, place.square)
+    and every square in place.way_back { now.has_footing_for_spec(index, square) }
 }
 
 // Spectators can't fall, so one who has something under her has to keep it.
@@ -89,10 +89,10 @@ pub proof fn no_spectator_walks_on_water(current: Game, action: Action, index: S
 
     prove middle.spectators[index].place.is_where(current.scene.spectators[index].place)
     prove has_safe_footing(middle, index)
-    prove middle.is_next_place(index, walker.place)
+    prove middle.meets_next_place_spec(index, walker.place)
       or walker.place == middle.spectators[index].place
-    prove middle.bears_spectator(index, square)
-    prove every step in walker.place.way_back { middle.bears_spectator(index, step) }
+    prove middle.has_footing_for_spec(index, square)
+    prove every step in walker.place.way_back { middle.has_footing_for_spec(index, step) }
     prove next.scene.props == middle.props
     prove every id, prop in middle.props {
       if prop.kind is :plank and middle.spectators[index].opinions[id] is :believes {
@@ -100,7 +100,7 @@ pub proof fn no_spectator_walks_on_water(current: Game, action: Action, index: S
       }
     }
 
-    prove next.scene.bears_spectator(index, square)
+    prove next.scene.has_footing_for_spec(index, square)
     prove walker.sees(next.scene.park, square)
   }
 }
@@ -185,7 +185,7 @@ pub proof fn nobody_is_lost(current: Game, action: Action, index: Size) {
       and not sees_beckon(current.scene, action, witness)
       and was.way_back.last() is some(square)
       and current.mid_turn(action) returns middle
-      and middle.is_clear(square)
+      and middle.is_clear_spec(square)
       and middle.mime != (Mime { square })
       and current.after(action) returns next
       and next.outcome is :playing {
@@ -221,8 +221,8 @@ pub proof fn the_dog_never_jumps_a_wall(current: Game, action: Action, wall_at: 
       if current.scene.is_solid(id) { middle.props[id] == prop and middle.is_solid(id) }
     }
 
-    once = middle.next_bound(dog)
-    twice = middle.next_bound(once)
+    once = middle.after_bound_spec(dog)
+    twice = middle.after_bound_spec(once)
     prove (twice.at - wall_at).sign() == (dog.at - wall_at).sign()
   }
 }
@@ -245,11 +245,11 @@ pub proof fn the_dog_never_passes_what_is_solid_as_it_runs(
   if current.scene.dog is some(dog)
       and dog.route.get(at) is some(square)
       and current.mid_turn(action) returns middle
-      and not middle.is_clear(square)
+      and not middle.is_clear_spec(square)
       and dog.at != at {
-    once = middle.next_bound(dog)
+    once = middle.after_bound_spec(dog)
     prove (once.at - at).sign() == (dog.at - at).sign()
-    prove (middle.next_bound(once).at - at).sign() == (dog.at - at).sign()
+    prove (middle.after_bound_spec(once).at - at).sign() == (dog.at - at).sign()
   }
 }
 

@@ -225,7 +225,7 @@ fn expected_outcome(now: Scene) -> Outcome {
   if has_hat(now) { :won } else { :playing }
 }
 
-fn check_strolls(before: Scene, action: Action, now: Scene) {
+fn check_others(before: Scene, action: Action, now: Scene) {
   // Nobody else moves once he has stepped onto the hat, or onto nothing.
   is_over = has_hat(now) or not is_borne(before, now.mime)
   for index, was in before.spectators {
@@ -245,7 +245,7 @@ fn check_strolls(before: Scene, action: Action, now: Scene) {
 
 fn check_turn(before: Game, action: Action, after: Game) {
   now = after.scene
-  check_strolls(before.scene, action, now)
+  check_others(before.scene, action, now)
   expect after.beckons == before.beckons - if action is :beckon { 1 } else { 0 }
   for id, prop in now.props {
     expect now.is_solid(id) == is_held_up(now, id)
