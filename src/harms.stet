@@ -60,9 +60,9 @@ pub proof fn open_grass_is_never_refused(current: Game, direction: Direction) {
 pub spec fn has_safe_footing(now: Scene, index: Int) -> Bool {
   require 0 <= index < now.spectators.size
 
-  place = now.spectators[index].place
-  now.has_footing_for_spec(index, place.square)
-    and every square in place.way_back { now.has_footing_for_spec(index, square) }
+  walker = now.spectators[index]
+  now.has_footing_for_spec(walker, walker.place.square)
+    and every square in walker.place.way_back { now.has_footing_for_spec(walker, square) }
 }
 
 // Spectators can't fall, so one who has something under her has to keep it.
@@ -80,27 +80,26 @@ pub proof fn no_spectator_walks_on_water(current: Game, action: Action, index: S
   // own square, so it stays solid.
   if current.after(action) returns next {
     middle = current.mid_turn(action)
-    walker = next.scene.spectators[index]
+    (earlier, walker) = (middle.spectators[index], next.scene.spectators[index])
     square = walker.place.square
     prove every id, prop in current.scene.props {
       middle.props[id] == prop
-        and middle.spectators[index].opinions[id] == current.scene.spectators[index].opinions[id]
+        and earlier.opinions[id] == current.scene.spectators[index].opinions[id]
     }
 
-    prove middle.spectators[index].place.is_where(current.scene.spectators[index].place)
+    prove earlier.place.is_where(current.scene.spectators[index].place)
     prove has_safe_footing(middle, index)
-    prove middle.meets_next_place_spec(index, walker.place)
-      or walker.place == middle.spectators[index].place
-    prove middle.has_footing_for_spec(index, square)
-    prove every step in walker.place.way_back { middle.has_footing_for_spec(index, step) }
+    prove middle.meets_next_place_spec(earlier, walker.place) or walker.place == earlier.place
+    prove middle.has_footing_for_spec(earlier, square)
+    prove every step in walker.place.way_back { middle.has_footing_for_spec(earlier, step) }
     prove next.scene.props == middle.props
     prove every id, prop in middle.props {
-      if prop.kind is :plank and middle.spectators[index].opinions[id] is :believes {
+      if prop.kind is :plank and earlier.opinions[id] is :believes {
         walker.opinions[id] is :believes
       }
     }
 
-    prove next.scene.has_footing_for_spec(index, square)
+    prove next.scene.has_footing_for_spec(walker, square)
     prove walker.sees(next.scene.park, square)
   }
 }

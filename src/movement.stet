@@ -1,12 +1,14 @@
-// How the spectators and the dog move.
+// How the spectators and the dog move. Each rule is here twice: as a spec, whose name ends in
+// `_spec` and which never runs, and then as the code, which claims to agree with it. Neither may
+// call the other, or one slip would change both.
 part of scene
 
-// Says whether everyone but the mime is where a turn's strolling takes them from `earlier`.
+// Says whether everyone but the mime is where one turn takes them from `earlier`.
 pub spec fn Scene.meets_move_others_spec(self, earlier: Scene) -> Bool {
   @dog == earlier.dog.map(dog => earlier.after_bound_spec(earlier.after_bound_spec(dog)))
     and @spectators.size == earlier.spectators.size
     and every index, spectator in @spectators {
-      earlier.meets_next_place_spec(index, spectator.place)
+      earlier.meets_next_place_spec(earlier.spectators[index], spectator.place)
     }
 }
 
@@ -33,13 +35,11 @@ pub fn Scene.move_others(edit self) {
 }
 
 // Says whether `later` is where her next move takes her.
-pub spec fn Scene.meets_next_place_spec(self, index: Int, later: Place) -> Bool {
-  require 0 <= index < @spectators.size
-
-  now = @spectators[index].place
-  if now.turns_to_follow > 0 and @spectators[index].sees(@park, @mime.square) {
+pub spec fn Scene.meets_next_place_spec(self, spectator: Spectator, later: Place) -> Bool {
+  now = spectator.place
+  if now.turns_to_follow > 0 and spectator.sees(@park, @mime.square) {
     return later.turns_to_follow == now.turns_to_follow - 1
-      and later.square == @step_towards_mime_spec(index)
+      and later.square == @step_towards_mime_spec(spectator)
       and later.has_way_back_after_step_from(now)
   }
 
@@ -51,50 +51,54 @@ pub spec fn Scene.meets_next_place_spec(self, index: Int, later: Place) -> Bool 
         later.is_where(now)
       }
     } else {
-      later.stroll == @next_stroll_spec(index) and later.way_back.is_empty()
+      later.stroll == @next_stroll_spec(spectator) and later.way_back.is_empty()
     }
 }
 
 // She follows the mime, or else goes back to her path, or else strolls along it. She waits politely
 // while he's in her way.
 fn Scene.next_place(self, spectator: Spectator) -> Place {
+  claim @meets_next_place_spec(spectator, result)
+
   if spectator.place.turns_to_follow > 0 and spectator.sees(@park, @mime.square) {
     return spectator.place.followed_to(@step_towards_mime(spectator))
   }
 
   place = spectator.place.given_up()
   if place.way_back.last() is some(square) {
-    return if @mime == (Mime { square }) or @is_blocked(square) { place } else { place.retraced() }
+    return if @mime == (Mime { square }) or not @is_clear(square) {
+      place
+    } else {
+      place.retraced()
+    }
   }
 
-  if not @mime.is_high and place.stroll.ahead() == some(@mime.square) { return place }
-  place.strolled(square => @is_open_to(spectator, square))
+  Place(@next_stroll(spectator))
 }
 
 // She goes left or right if she can, unless he's farther up or down and she can go that way.
-pub spec fn Scene.step_towards_mime_spec(self, index: Int) -> Square {
-  require 0 <= index < @spectators.size
-
-  (here, him) = (@spectators[index].place.square, @mime.square)
+spec fn Scene.step_towards_mime_spec(self, spectator: Spectator) -> Square {
+  (here, him) = (spectator.place.square, @mime.square)
   (wide, tall) = ((him.x - here.x).abs(), (him.y - here.y).abs())
   if wide + tall <= 1 { return here }
 
-  sideways = @open_step_spec(index, if him.x < here.x { :left } else { :right })
-  upright = @open_step_spec(index, if him.y < here.y { :up } else { :down })
+  sideways = @open_step_spec(spectator, if him.x < here.x { :left } else { :right })
+  upright = @open_step_spec(spectator, if him.y < here.y { :up } else { :down })
   if tall > wide and upright is some(square) { return square }
   if wide > 0 and sideways is some(square) { return square }
   if tall > 0 and upright is some(square) { square } else { here }
 }
 
-spec fn Scene.open_step_spec(self, index: Int, direction: Direction) -> Square? {
-  require 0 <= index < @spectators.size
-
-  square = try @spectators[index].place.square.away(direction, 1)
-  if @is_clear_spec(square) and @has_footing_for_spec(index, square) { square } else { none }
+// This is only a part of the spec above, so it has no code of its own.
+spec fn Scene.open_step_spec(self, spectator: Spectator, direction: Direction) -> Square? {
+  square = try spectator.place.square.away(direction, 1)
+  if @is_clear_spec(square) and @has_footing_for_spec(spectator, square) { square } else { none }
 }
 
 // Returns her own square if she stands still, as she does once she's beside him or beneath him.
 fn Scene.step_towards_mime(self, spectator: Spectator) -> Square {
+  claim result == @step_towards_mime_spec(spectator)
+
   here = spectator.place.square
   if here.distance_to(@mime.square) <= 1 { return here }
 
@@ -115,19 +119,25 @@ fn Scene.step_towards_mime(self, spectator: Spectator) -> Square {
 
 // On her path she waits for the mime, and turns round unless there's a clear way over grass, or
 // over a plank that she believes in.
-pub spec fn Scene.next_stroll_spec(self, index: Int) -> Stroll {
-  require 0 <= index < @spectators.size
-
-  walk = @spectators[index].place.stroll
+spec fn Scene.next_stroll_spec(self, spectator: Spectator) -> Stroll {
+  walk = spectator.place.stroll
   next = walk.stepped() else return walk.turned_round()
   square = next.route[next.at]
   if @mime.square == square and not @mime.is_high { return walk }
 
-  if @is_clear_spec(square) and @has_footing_for_spec(index, square) {
+  if @is_clear_spec(square) and @has_footing_for_spec(spectator, square) {
     next
   } else {
     walk.turned_round()
   }
+}
+
+fn Scene.next_stroll(self, spectator: Spectator) -> Stroll {
+  claim result == @next_stroll_spec(spectator)
+
+  walk = spectator.place.stroll
+  if not @mime.is_high and walk.ahead() == some(@mime.square) { return walk }
+  walk.advanced(square => @is_open_to(spectator, square))
 }
 
 // The dog stays once it has the mime or the hat, and turns round unless there's clear grass ahead.
@@ -144,28 +154,26 @@ pub spec fn Scene.after_bound_spec(self, dog: Stroll) -> Stroll {
   }
 }
 
-// The dog makes two bounds a turn, and stops when it reaches the mime or his hat.
+// A bound is one square, and the dog makes two of them a turn.
 fn Scene.after_bound(self, dog: Stroll) -> Stroll {
+  claim result == @after_bound_spec(dog)
+
   if dog.square() == @park.hat or @mime == (Mime { square: dog.square() }) { return dog }
-  dog.advanced(square => @park.ground_at(square) is :grass and not @is_blocked(square))
+  dog.advanced(square => @park.ground_at(square) is :grass and @is_clear(square))
 }
 
-fn Scene.is_open_to(self, spectator: Spectator, square: Square) -> Bool {
-  @has_footing_for(spectator, square) and not @is_blocked(square)
-}
-
-pub spec fn Scene.has_footing_for_spec(self, index: Int, square: Square) -> Bool {
-  require 0 <= index < @spectators.size
-
+pub spec fn Scene.has_footing_for_spec(self, spectator: Spectator, square: Square) -> Bool {
   @park.ground_at(square) is :grass or any id, prop in @props {
     prop.kind is :plank
       and prop.squares.has(square)
-      and @spectators[index].opinions[id] is :believes
+      and spectator.opinions.get(id) is some(:believes)
   }
 }
 
 // She only trusts a plank that she believes in herself, so it's solid for as long as she's on it.
 fn Scene.has_footing_for(self, spectator: Spectator, square: Square) -> Bool {
+  claim result == @has_footing_for_spec(spectator, square)
+
   for id, prop in @props {
     if prop.kind is :plank and prop.squares.has(square) and spectator.believes(id) { return true }
   }
@@ -177,6 +185,13 @@ pub spec fn Scene.is_clear_spec(self, square: Square) -> Bool {
   not @has_solid(:wall, square) and not @has_solid(:stairs, square)
 }
 
-pub fn Scene.is_blocked(self, square: Square) -> Bool {
-  @has_solid(:wall, square) or @has_solid(:stairs, square)
+fn Scene.is_clear(self, square: Square) -> Bool {
+  claim result == @is_clear_spec(square)
+
+  not (@has_solid(:wall, square) or @has_solid(:stairs, square))
+}
+
+// The specs spell these two tests out where they need them.
+fn Scene.is_open_to(self, spectator: Spectator, square: Square) -> Bool {
+  @has_footing_for(spectator, square) and @is_clear(square)
 }

@@ -64,12 +64,6 @@ pub fn Place.retraced(self) -> Place {
   Place { ..self, square: @way_back[last], way_back: copy @way_back[..last] }
 }
 
-pub fn Place.strolled(self, is_open: fn(Square) -> Bool) -> Place {
-  require @way_back.is_empty()
-
-  Place(@stroll.advanced(is_open))
-}
-
 test "a way back leaves out loops, and ends where she left her path" {
   start = Place(Stroll([(0, 0), (5, 0)]))
   var place = start
