@@ -8,6 +8,8 @@ import ./stroll { Stroll }
 // `par` is the fewest turns in which the hat can be reached.
 pub data Act { title: Text, hint: Text, par: Size, start: Game } where start.outcome is :playing
 
+pub fn Act.is_in_par(self, turns: Size) -> Bool { turns <= @par }
+
 pub fn all() -> List<Act> {
   [
     plank(),

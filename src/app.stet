@@ -70,6 +70,9 @@ pub fn App.act(self) -> read Act { @acts[@act_index] }
 // Returns the game as it was a turn ago.
 pub fn App.previous(self) -> read Frozen<Game>? { @past.last() }
 
+// Returns what he did on the turn since then, and never a move that has been taken back.
+pub fn App.last_move(self) -> Action? { @moves.get(@past.size - 1) }
+
 // Begins the act that's `offset` places on, going round at the ends.
 pub fn App.begin_act(edit self, offset: Int) {
   claim @acts == old @acts and @act_index == (old @act_index + offset).floor_mod(@acts.size)

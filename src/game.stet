@@ -236,7 +236,7 @@ pub fn Game.would_fall(self, action: Action) -> Bool {
 pub spec fn landing(scene: Scene, direction: Direction) -> Mime? {
   square = try scene.mime.square.neighbor(direction)
   ground = scene.park.ground_at(square)
-  (high, low) = (Mime { square, is_high: true }, Mime { square })
+  (high, low) = (Mime { square, is_high: true }, Mime { square, is_high: false })
   if ground is :tree or scene.has_solid(:wall, square) { return none }
   if scene.has_solid(:stairs, square) { return high }
   if scene.mime.is_high {

@@ -185,7 +185,8 @@ test "solid stairs are the only way up to a terrace" {
 
 test "the mime can walk down stairs, but falls off a terrace" {
   down = played(watched(["@.^"]), "s>>><<")
-  expect down.outcome is :playing and down.scene.mime == Mime { square: Square { x: 0, y: 0 } }
+  expect down.outcome is :playing
+    and down.scene.mime == Mime { square: Square { x: 0, y: 0 }, is_high: false }
   expect played(watched(["@.^"]), "s>>>v").outcome is :fell
 }
 

@@ -185,7 +185,7 @@ pub proof fn nobody_is_lost(current: Game, action: Action, index: Size) {
       and was.way_back.last() is some(square)
       and current.mid_turn(action) returns middle
       and middle.is_clear_spec(square)
-      and middle.mime != (Mime { square })
+      and middle.mime != (Mime { square, is_high: false })
       and current.after(action) returns next
       and next.outcome is :playing {
     next.scene.spectators[index].place.way_back.size == was.way_back.size - 1
@@ -194,10 +194,11 @@ pub proof fn nobody_is_lost(current: Game, action: Action, index: Size) {
 
 pub proof fn the_mime_and_a_spectator_never_collide(current: Game, action: Action, index: Size) {
   require index < current.scene.spectators.size
-  require current.scene.mime != Mime { square: current.scene.spectators[index].place.square }
+  require current.scene.mime
+    != Mime { square: current.scene.spectators[index].place.square, is_high: false }
 
   claim if current.after(action) returns next {
-    next.scene.mime != Mime { square: next.scene.spectators[index].place.square }
+    next.scene.mime != Mime { square: next.scene.spectators[index].place.square, is_high: false }
   }
 }
 

@@ -60,20 +60,15 @@ pub spec fn Scene.meets_next_place_spec(self, spectator: Spectator, later: Place
 fn Scene.next_place(self, spectator: Spectator) -> Place {
   claim @meets_next_place_spec(spectator, result)
 
-  if spectator.place.turns_to_follow > 0 and spectator.sees(@park, @mime.square) {
-    return spectator.place.followed_to(@step_towards_mime(spectator))
+  has_lost_him =
+    spectator.place.activity() is :following(_) and not spectator.sees(@park, @mime.square)
+  place = if has_lost_him { spectator.place.given_up() } else { spectator.place }
+  match place.activity() {
+    :following(_) => place.followed_to(@step_towards_mime(spectator))
+    :going_back(next) if @mime.is_on_ground_at(next) or not @is_clear(next) => place
+    :going_back(_) => place.retraced()
+    :on_path => Place(@next_stroll(spectator))
   }
-
-  place = spectator.place.given_up()
-  if place.way_back.last() is some(square) {
-    return if @mime == (Mime { square }) or not @is_clear(square) {
-      place
-    } else {
-      place.retraced()
-    }
-  }
-
-  Place(@next_stroll(spectator))
 }
 
 // She goes left or right if she can, unless he's farther up or down and she can go that way.
@@ -136,7 +131,7 @@ fn Scene.next_stroll(self, spectator: Spectator) -> Stroll {
   claim result == @next_stroll_spec(spectator)
 
   walk = spectator.place.stroll
-  if not @mime.is_high and walk.ahead() == some(@mime.square) { return walk }
+  if walk.ahead() is some(next) and @mime.is_on_ground_at(next) { return walk }
   walk.advanced(square => @is_open_to(spectator, square))
 }
 
@@ -158,7 +153,7 @@ pub spec fn Scene.after_bound_spec(self, dog: Stroll) -> Stroll {
 fn Scene.after_bound(self, dog: Stroll) -> Stroll {
   claim result == @after_bound_spec(dog)
 
-  if dog.square() == @park.hat or @mime == (Mime { square: dog.square() }) { return dog }
+  if dog.square() == @park.hat or @mime.is_on_ground_at(dog.square()) { return dog }
   dog.advanced(square => @park.ground_at(square) is :grass and @is_clear(square))
 }
 

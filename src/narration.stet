@@ -60,7 +60,12 @@ fn loss(current: Game) -> Str? {
 }
 
 fn applause(state: App) -> Text {
-  praise = if state.game.turns <= state.act().par { "A flawless performance!" } else { "Bravo!" }
+  praise = if state.act().is_in_par(state.game.turns) {
+    "A flawless performance!"
+  } else {
+    "Bravo!"
+  }
+
   next = if state.best.size == state.acts.size {
     "That's every hat in the park. Take a bow! Press q, or Enter for an encore."
   } else {
@@ -84,9 +89,7 @@ fn names_of(people: [Spectator]) -> Text {
 // The banner for a mime who is about to fall.
 pub fn warning(now: Scene) -> Text {
   id = now.prop_at(now.mime.square) else panic("only a prop can fade from under him")
-  holders = now.spectators.filter(
-    spectator => spectator.believes(id) and spectator.sees_prop(now.park, now.props[id])
-  )
+  holders = now.spectators.filter(spectator => now.is_held_up_by(id, spectator))
   "WARNING: {prop_name(now, id)}, held up by {names_of(holders)}, will fade next turn!"
 }
 
@@ -152,7 +155,7 @@ pub fn state_of_mind(now: Scene, spectator: Spectator) -> Text {
     name = prop_name(now, id)
     match opinion {
       :unaware => {}
-      :believes if spectator.sees_prop(now.park, now.props[id]) => held.push(name)
+      :believes if now.is_held_up_by(id, spectator) => held.push(name)
       :believes => remembered.push(name)
       :doubts => doubted.push(name)
     }
@@ -164,10 +167,10 @@ pub fn state_of_mind(now: Scene, spectator: Spectator) -> Text {
   }
 
   if clauses.is_empty() { clauses.push("has seen nothing made") }
-  if spectator.place.turns_to_follow > 0 {
-    clauses.insert(0, "follows ({spectator.place.turns_to_follow})")
-  } else if not spectator.place.way_back.is_empty() {
-    clauses.insert(0, "going back")
+  match spectator.place.activity() {
+    :following(turns_left) => clauses.insert(0, "follows ({turns_left})")
+    :going_back(_) => clauses.insert(0, "going back")
+    :on_path => {}
   }
 
   attention = if spectator.sees(now.park, now.mime.square) { "sees you" } else { "" }
@@ -185,7 +188,7 @@ pub fn message(state: App) -> Text {
     :ready | :reading_rules => {
       var lines = List<Text>()
       if state.previous() is some(before) {
-        if state.game.beckons < before.beckons { lines.push(answer_to_beckon(before.scene)) }
+        if state.last_move() is some(:beckon) { lines.push(answer_to_beckon(before.scene)) }
         lines.append(news(before.scene, state.game.scene))
       }
 

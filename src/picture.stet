@@ -189,8 +189,11 @@ fn heading(walk: Stroll) -> Str { arrow_between(walk.square(), walk.ahead() else
 
 // A follower has no arrow, since her next step depends on the mime's.
 fn heading_of(place: Place) -> Str {
-  if place.turns_to_follow > 0 { return "" }
-  arrow_between(place.square, place.way_back.last() else return heading(place.stroll))
+  match place.activity() {
+    :following(_) => ""
+    :going_back(next) => arrow_between(place.square, next)
+    :on_path => heading(place.stroll)
+  }
 }
 
 fn arrow_between(from: Square, to: Square) -> Str {

@@ -19,7 +19,15 @@ pub type Place {
   claim if @way_back.last() is some(last) { last.distance_to(@square) == 1 }
   claim every at in 1..@way_back.size { @way_back[at - 1].distance_to(@way_back[at]) == 1 }
 
+// What she means to do with her next move. She gives up following if she then can't see the mime.
+pub type Activity = following(turns_left: Int) | going_back(next: Square) | on_path
+
 pub fn Place.new(take stroll: Stroll) -> Place { Place { square: stroll.square(), stroll } }
+
+pub fn Place.activity(self) -> Activity {
+  if @turns_to_follow > 0 { return :following(@turns_to_follow) }
+  if @way_back.last() is some(next) { :going_back(next) } else { :on_path }
+}
 
 // Says whether they're the same, apart from the turns that are left.
 pub spec fn Place.is_where(self, other: Place) -> Bool {

@@ -9,7 +9,9 @@ import ./props { Kind, Prop }
 import ./stroll { Stroll }
 
 // He's high when he's on a terrace, a rope or the top of some stairs. Others pass under a rope.
-pub data Mime { square: Square, is_high: Bool = false }
+pub data Mime { square: Square, is_high: Bool }
+
+pub fn Mime.is_on_ground_at(self, square: Square) -> Bool { @square == square and not @is_high }
 
 // A prop is known by its place in `props`, from which nothing is ever removed.
 pub type Scene {
@@ -28,7 +30,12 @@ pub fn Scene.new(
 ) -> Scene {
   require spectators.all(spectator => spectator.opinions.is_empty())
 
-  Scene { mime: Mime { square: park.start }, park: Frozen.of(park), spectators, dog }
+  Scene {
+    mime: Mime { square: park.start, is_high: false },
+    park: Frozen.of(park),
+    spectators,
+    dog,
+  }
 }
 
 // Solidity is never stored, so it can't be out of date.
@@ -40,7 +47,11 @@ pub fn Scene.is_solid(self, id: Size) -> Bool {
       and any square in @props[id].squares { spectator.sees(@park, square) }
   }
 
-  @spectators.any(spectator => spectator.believes(id) and spectator.sees_prop(@park, @props[id]))
+  @spectators.any(spectator => @is_held_up_by(id, spectator))
+}
+
+pub fn Scene.is_held_up_by(self, id: Size, spectator: Spectator) -> Bool {
+  spectator.believes(id) and spectator.sees_prop(@park, @props[id])
 }
 
 // Nobody can come to believe in a prop later, so one that has no believers is gone for good.

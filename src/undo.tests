@@ -63,6 +63,12 @@ test "a redone beckon is used up again, and followed again" {
   expect squeezed(in_act(9).after_script("f>>>uuuuyy").line_of("Ada")).contains("follows (4)")
 }
 
+test "a beckon is reported on its own turn, and on no other, however that turn is reached" {
+  (script, is_reported) =
+    each(("f>u", true), ("fuy", true), ("f>", false), ("fu", false), (">fu", false), ("fu>", false))
+  expect in_act(9).after_script(script).message().contains("you beckon.") == is_reported
+}
+
 test "a loss to the dog is redone, and its message stays when there's no more to redo" {
   script = ".".repeat(12)
   undone = in_act(2).after_script(script + "u").game

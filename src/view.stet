@@ -77,7 +77,7 @@ fn header(app: App) {
 
 fn medal(app: App, index: Size) -> Str {
   turns = app.best.get(index) else return "·"
-  if turns <= app.acts[index].par { "★" } else { "☆" }
+  if app.acts[index].is_in_par(turns) { "★" } else { "☆" }
 }
 
 fn roster(now: Scene) {
