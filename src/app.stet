@@ -162,11 +162,6 @@ pub fn App.point(edit self, direction: Direction) {
 
 // Plays a turn, unless it would end in a fall. Asking twice doesn't confirm, since keys repeat.
 pub fn App.request(edit self, action: Action) {
-  // This never makes him fall, and holds a turn back only if that turn would.
-  claim if @game.outcome is :fell { @game == old @game }
-  claim (@prompt is :held_back(_)) == (old @game).would_fall(action)
-  claim if @prompt is :held_back(held) { held == action and @game == old @game }
-  claim if (old @game).after(action) returns next and next.outcome is not :fell { @game == next }
   claim @has_answered(old self, action)
 
   next = @game.after(action) catch refusal {

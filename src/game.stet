@@ -225,7 +225,7 @@ pub fn Game.is_about_to_fall(self) -> Bool {
   @would_fall(:wait)
 }
 
-pub fn Game.would_fall(self, action: Action) -> Bool {
+fn Game.would_fall(self, action: Action) -> Bool {
   claim result == (@after(action) returns later and not later.scene.is_mime_supported())
 
   next = @after(action) catch _ { return false }

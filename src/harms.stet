@@ -3,8 +3,9 @@
 import ./app { App }
 import ./audience { Spectator }
 import ./game { Action, Game }
-import ./park { Direction }
+import ./park { Direction, Square }
 import ./scene { Mime, Scene }
+import ./stroll { Stroll }
 
 // Over water or in the air, he falls unless a believer is watching something under him.
 pub proof fn nobody_floats(current: Game) {
@@ -202,55 +203,52 @@ pub proof fn the_mime_and_a_spectator_never_collide(current: Game, action: Actio
   }
 }
 
-// Though it makes two bounds, it stays on its own side of a wall that was solid as the turn began.
-pub proof fn the_dog_never_jumps_a_wall(current: Game, action: Action, wall_at: Size) {
-  claim if current.scene.dog is some(dog)
-      and dog.route.get(wall_at) is some(square)
-      and current.scene.has_solid(:wall, square)
-      and current.after(action) returns next {
-    next.scene.dog is some(later) and (later.at - wall_at).sign() == (dog.at - wall_at).sign()
-  }
-
-  // Nothing that the mime does makes the wall fade before the dog runs.
-  if current.scene.dog is some(dog)
-      and dog.route.get(wall_at) is some(square)
-      and current.scene.has_solid(:wall, square)
-      and current.after(action) returns _ {
-    middle = current.mid_turn(action)
-    prove every id, prop in current.scene.props {
-      if current.scene.is_solid(id) { middle.props[id] == prop and middle.is_solid(id) }
-    }
-
-    once = middle.after_bound_spec(dog)
-    twice = middle.after_bound_spec(once)
-    prove (twice.at - wall_at).sign() == (dog.at - wall_at).sign()
-  }
-}
-
-// The same goes for stairs, and for what's mimed in its path just as it's about to run.
-pub proof fn the_dog_never_passes_what_is_solid_as_it_runs(
-  current: Game,
-  action: Action,
-  at: Size,
-) {
+// Though it makes two bounds, it stays on its own side of a wall or stairs that were solid as the
+// turn began, or that are mimed in its path just as it's about to run.
+pub proof fn the_dog_never_passes_what_is_solid(current: Game, action: Action, at: Size) {
   claim if current.scene.dog is some(dog)
       and dog.route.get(at) is some(square)
       and current.mid_turn(action) returns middle
-      and (middle.has_solid(:wall, square) or middle.has_solid(:stairs, square))
+      and not (current.scene.is_clear_spec(square) and middle.is_clear_spec(square))
       and current.after(action) returns next {
     next.scene.dog is some(later) and (later.at - at).sign() == (dog.at - at).sign()
   }
 
-  // Neither bound takes it onto that square.
   if current.scene.dog is some(dog)
       and dog.route.get(at) is some(square)
-      and current.mid_turn(action) returns middle
-      and not middle.is_clear_spec(square)
-      and dog.at != at {
-    once = middle.after_bound_spec(dog)
-    prove (once.at - at).sign() == (dog.at - at).sign()
-    prove (middle.after_bound_spec(once).at - at).sign() == (dog.at - at).sign()
+      and current.mid_turn(action) returns middle {
+    what_is_solid_as_the_dog_sets_off(current, action, square)
+    if not middle.is_clear_spec(square) and current.after(action) returns next {
+      once = middle.after_bound_spec(dog)
+      a_bound_keeps_to_its_side(middle, dog, at)
+      a_bound_keeps_to_its_side(middle, once, at)
+      prove next.scene.dog == some(dog) or next.scene.dog == some(middle.after_bound_spec(once))
+    }
   }
+}
+
+// Nothing that the mime does makes a wall or stairs fade, or puts a solid one on the dog.
+proof fn what_is_solid_as_the_dog_sets_off(current: Game, action: Action, square: Square) {
+  claim if current.mid_turn(action) returns middle {
+    if middle.is_clear_spec(square) {
+      current.scene.is_clear_spec(square)
+    } else {
+      not current.scene.has_dog_at(square)
+    }
+  }
+
+  if current.mid_turn(action) returns middle {
+    prove every id, prop in current.scene.props {
+      middle.props[id] == prop and middle.is_solid(id) == current.scene.is_solid(id)
+    }
+  }
+}
+
+proof fn a_bound_keeps_to_its_side(now: Scene, dog: Stroll, at: Size) {
+  require dog.route.get(at) is some(square) and not now.is_clear_spec(square) and dog.at != at
+
+  spec later = now.after_bound_spec(dog)
+  claim later.route == dog.route and (later.at - at).sign() == (dog.at - at).sign()
 }
 
 // The next two are ordinary functions, since a claim can't call one that edits. Nothing runs them.
