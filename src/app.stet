@@ -169,7 +169,11 @@ pub fn App.request(edit self, action: Action) {
     return
   }
 
-  if next.outcome is :fell { @prompt = :held_back(action) } else { @play_new(action, next) }
+  if next.outcome is :fell {
+    @prompt = :held_back(action)
+  } else {
+    @play_as_last_move(action, next)
+  }
 }
 
 // Plays the turn that the player was warned about.
@@ -187,11 +191,12 @@ pub fn App.confirm(edit self) {
 
   :held_back(action) = @prompt else return
   next = @game.after(action) catch _ { panic("an action that was held back is still allowed") }
-  @play_new(action, next)
+  @play_as_last_move(action, next)
 }
 
-// A new turn takes the place of any that were waiting to be redone.
-fn App.play_new(edit self, action: Action, take next: Game) {
+// The move takes the place of any that were waiting to be redone. A fall that's redone comes here
+// too, and only replaces itself, since no turn can follow a fall.
+fn App.play_as_last_move(edit self, action: Action, take next: Game) {
   proved require @game.after(action) returns later and later == next
 
   @moves.truncate(@past.size)

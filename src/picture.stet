@@ -3,7 +3,6 @@ import extra/tui { Color, Frame, Style }
 import ./audience { Person, Spectator }
 import ./game { Game }
 import ./park { Direction, Ground, Square }
-import ./place { Place }
 import ./props { Kind }
 import ./scene { Scene }
 import ./stroll { Stroll }
@@ -31,8 +30,7 @@ pub table color_of(person: Person) -> Color {
 // Colored text outside the park needs a background too, since the terminal's may be light.
 pub fn on_dark(color: Color) -> Style { Style { color, background: dark } }
 
-// What somebody can see is lit.
-table background(ground: Ground, is_watched: Bool) -> Color {
+table background(ground: Ground, is_lit: Bool) -> Color {
   :grass          | true  => :numbered(22)
   :water          | true  => :numbered(25)
   :water          | false => :numbered(17)
@@ -41,7 +39,7 @@ table background(ground: Ground, is_watched: Bool) -> Color {
   :grass or :tree | _     => dark
 }
 
-table ground_sprite(ground: Ground, is_watched: Bool) -> Sprite {
+table ground_sprite(ground: Ground, is_lit: Bool) -> Sprite {
   :grass   | true  => ["    ", "  , "]
   :grass   | false => ["    ", "    "]
   :water   | true  => ["≈   ", "  ≈ "]
@@ -89,13 +87,14 @@ pub fn draw(edit frame: Frame, current: Game, aim: Kind?) {
 }
 
 // They're added from back to front, and each replaces any other on its square. Painting one over
-// another would leave an arrow or the edge of a wider sprite showing.
+// another would leave an arrow or the edge of a wider sprite showing. A person is narrower than a
+// square, so that the edge of any prop there still shows.
 fn figures_in_front(current: Game) -> Map<Square, (Sprite, Color)> {
   now = current.scene
   var figures = Map<Square, (Sprite, Color)>()
   if current.outcome is not :hat_stolen { figures[now.park.hat] = ([" ▄▄ ", "▄██▄"], pink) }
   for spectator in now.spectators {
-    head = "({spectator.person.title.first_bytes(1)}){heading_of(spectator.place)}"
+    head = "({spectator.person.title.first_bytes(1)}){arrow(direction_of_spectator(spectator))}"
     figures[spectator.place.square] = ([head, `/█\`], color_of(spectator.person))
   }
 
@@ -106,7 +105,7 @@ fn figures_in_front(current: Game) -> Map<Square, (Sprite, Color)> {
   figures
 }
 
-// A person is narrower than a square, so that the edge of any prop there still shows.
+// Draws on the background of the square's ground, and keeps any cell that the sprite leaves out.
 fn paint(
   edit frame: Frame,
   now: Scene,
@@ -115,22 +114,15 @@ fn paint(
   color: Color,
   indent: Size = 0,
 ) {
-  style = Style {
-    color,
-    background: background(now.park.ground_at(square), is_watched(now, square)),
-  }
+  style = Style { color, background: background(now.park.ground_at(square), now.is_lit(square)) }
 
   for row, line in sprite {
     frame.put(square.x * square_width + indent, square.y * square_height + row, line, style)
   }
 }
 
-fn is_watched(now: Scene, square: Square) -> Bool {
-  now.spectators.any(spectator => spectator.sees(now.park, square))
-}
-
 fn draw_ground(edit frame: Frame, now: Scene, square: Square) {
-  (ground, is_lit) = (now.park.ground_at(square), is_watched(now, square))
+  (ground, is_lit) = (now.park.ground_at(square), now.is_lit(square))
   paint(edit frame, now, square, ground_sprite(ground, is_lit), ground_color(ground))
   if now.dog is some(dog) and dog.route.has(square) {
     paint(edit frame, now, square, [" ∴", ""], brown)
@@ -177,33 +169,36 @@ fn draw_choices(edit frame: Frame, current: Game, kind: Kind) {
   }
 }
 
-table arrow(direction: Direction) -> Str {
-  :up    => "↑"
-  :down  => "↓"
-  :left  => "←"
-  :right => "→"
+table arrow(direction: Direction?) -> Str {
+  some(:up)    => "↑"
+  some(:down)  => "↓"
+  some(:left)  => "←"
+  some(:right) => "→"
+  none         => ""
 }
 
-// The arrow is left out at the end of a route, where the next move is to turn round.
-fn heading(walk: Stroll) -> Str { arrow_between(walk.square(), walk.ahead() else return "") }
+// Returns none at the end of a route, where the next move is to turn round.
+fn direction_along_route(walk: Stroll) -> Direction? {
+  direction_between(walk.square(), try walk.ahead())
+}
 
-// A follower has no arrow, since her next step depends on the mime's.
-fn heading_of(place: Place) -> Str {
-  match place.activity() {
-    :following(_) => ""
-    :going_back(next) => arrow_between(place.square, next)
-    :on_path => heading(place.stroll)
+// A follower has none, since her next step depends on the mime's.
+fn direction_of_spectator(spectator: Spectator) -> Direction? {
+  match spectator.place.activity() {
+    :following(_) => none
+    :going_back(next) => direction_between(spectator.place.square, next)
+    :on_path => direction_along_route(spectator.place.stroll)
   }
 }
 
-fn arrow_between(from: Square, to: Square) -> Str {
+fn direction_between(from: Square, to: Square) -> Direction {
   direction = Direction.all.first_where(way => from.neighbor(way) == some(to))
-  arrow(direction else panic("nobody steps more than a square"))
+  direction else panic("nobody steps more than a square")
 }
 
 fn dog_sprite(dog: Stroll) -> Sprite {
-  way = heading(dog)
-  if way == "←" { ["●▄▄/", "←╯╰"] } else { [`\▄▄●`, " ╯╰{way}"] }
+  way = direction_along_route(dog)
+  if way is some(:left) { ["●▄▄/", "←╯╰"] } else { [`\▄▄●`, " ╯╰{arrow(way)}"] }
 }
 
 fn mime_sprite(current: Game, is_in_danger: Bool) -> Sprite {

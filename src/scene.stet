@@ -54,6 +54,11 @@ pub fn Scene.is_held_up_by(self, id: Size, spectator: Spectator) -> Bool {
   spectator.believes(id) and spectator.sees_prop(@park, @props[id])
 }
 
+// What somebody can see is lit.
+pub fn Scene.is_lit(self, square: Square) -> Bool {
+  @spectators.any(spectator => spectator.sees(@park, square))
+}
+
 // Nobody can come to believe in a prop later, so one that has no believers is gone for good.
 pub fn Scene.has_believer(self, id: Size) -> Bool {
   require id < @props.size

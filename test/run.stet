@@ -33,7 +33,6 @@ fn on_terminal<E>(columns: Int, rows: Int, play: fn(net.Conn) fails E) {
     input_permit: exec.any_input(),
   }
 
-  // To pass arguments, write "{program} ARG" in place of `program`.
   :started(child) = exec.start(program, options) else panic("it didn't start")
   terminal = Exec.stream(child, :input) else panic("it has no terminal")
   play(terminal)
