@@ -219,9 +219,10 @@ pub proof fn the_dog_never_passes_what_is_solid(current: Game, action: Action, a
       and current.mid_turn(action) returns middle {
     what_is_solid_as_the_dog_sets_off(current, action, square)
     if not middle.is_clear_spec(square) and current.after(action) returns next {
+      // Neither bound takes it onto that square.
       once = middle.after_bound_spec(dog)
       a_bound_keeps_to_its_side(middle, dog, at)
-      a_bound_keeps_to_its_side(middle, once, at)
+      a_bound_keeps_to_its_side(middle, once, at)  // This is the second bound.
       prove next.scene.dog == some(dog) or next.scene.dog == some(middle.after_bound_spec(once))
     }
   }
