@@ -43,9 +43,13 @@ test "n, b and a choose the act" {
 }
 
 test "the first act can be won as README.md says" {
-  expect in_act(1)
-    .after_script(">.......p>>>>>>").text
-    .contains("You reached your hat in 14 turns.")
+  planked = in_act(1).after_script(">.......p>")
+  expect planked.heading() == "Act 1: The Plank {"·".repeat(12)} turn 9, par 14"
+  expect planked.line_of("Ada") == "Ada  sees you  holds up plank 1"
+  expect planked.message() == "Ada saw you make plank 1."
+
+  won = in_act(1).after_script(">.......p>>>>>>")
+  expect won.text.contains("A flawless performance! You reached your hat in 14 turns.")
 }
 
 test "the whole game can be played from the keyboard" {
