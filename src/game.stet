@@ -161,10 +161,23 @@ pub fn Game.after(self, action: Action) -> Game {
   // Looking can't put anything under a mime who has stepped onto nothing.
   prove every id in 0..scene.props.size {
     if scene.is_solid(id) { unexamined.is_solid(id) }
+  } by {
+    doubt_makes_nothing_solid(unexamined, scene, id)
   }
 
   turns = Size.of(@turns + 1) else out_of_turns()
   Game { outcome: judge(scene), scene, repertoire, beckons, turns }
+}
+
+proof fn doubt_makes_nothing_solid(before: Scene, now: Scene, id: Size) {
+  require id < now.props.size and now.props == before.props and now.park == before.park
+  require now.has_same_places(before)
+  require every index, witness in now.spectators {
+    earlier = before.spectators[index]
+    witness.person == earlier.person and (earlier.believes(id) or not witness.believes(id))
+  }
+
+  claim if now.is_solid(id) { before.is_solid(id) }
 }
 
 fn out_of_turns() -> never { panic("an act has lasted for 2^56 turns") }
