@@ -219,10 +219,11 @@ pub proof fn the_dog_never_passes_what_is_solid(current: Game, action: Action, a
       and current.mid_turn(action) returns middle {
     what_is_solid_as_the_dog_sets_off(current, action, square)
     if not middle.is_clear_spec(square) and current.after(action) returns next {
-      // Neither bound takes it onto that square.
       once = middle.after_bound_spec(dog)
+
+      // Neither the first bound nor the second takes it onto that square.
       a_bound_keeps_to_its_side(middle, dog, at)
-      a_bound_keeps_to_its_side(middle, once, at)  // This is the second bound.
+      a_bound_keeps_to_its_side(middle, once, at)  // It sets off from where the first one ended.
       prove next.scene.dog == some(dog) or next.scene.dog == some(middle.after_bound_spec(once))
     }
   }
